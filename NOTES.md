@@ -1,0 +1,15 @@
+# Notes
+
+## Open questions about the spec
+- **What ends a plan?** The spec gives a budget and two gaps, but a finite budget has to stop somewhere. Here the caller also gives a deadline, and the last check falls exactly on it. So whether a plan is impossible depends on the limits alone, and one slow job can never get later plans refused.
+- **Do the widening intervals count against the budget?** Here they do, since "no plan exceeds its check budget". They are the end of the plan, and stop at the deadline.
+- **Do the gaps apply to the first check?** Here they do, measured from the job's start.
+
+## Rules that must always hold
+1. My checks come strictly one after another, never closer than my minimum gap or further apart than my maximum.
+2. I'm never asked to make more checks than my budget.
+3. A plan is refused only if no plan at all could meet my limits.
+4. A job is never recorded as having finished at the moment I noticed it. It counts evenly over the time since I last saw it running.
+5. A job that I gave up on is never recorded as finished.
+6. Once a job has outlasted all experience, the gaps between my checks never get shorter.
+7. My checks go where they shorten the expected wait the most.
