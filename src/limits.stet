@@ -1,0 +1,103 @@
+// What a caller asks of a plan, and whether any plan can deliver it.
+
+must only panic explicitly
+
+// A time since a job's start, in microseconds. It has the range of a Duration that isn't negative.
+pub type Micros = Int where 0 <= it <= 1 << 60
+
+pub data Limits {
+  budget: Int,        // The most checks that one job may get.
+  min_gap: Duration,  // The gaps also apply between the job's start and its first check.
+  max_gap: Duration,
+  deadline: Duration,  // When to make the last check, counted from the job's start.
+}
+
+// Why no plan can meet some limits.
+pub type Impossible =
+  | no_gap_allowed
+  | deadline_too_soon
+  | deadline_between_checks
+  | budget_too_small(needed: Int)
+
+pub Impossible is Shown {
+  fn text(self) -> Text {
+    match self {
+      :no_gap_allowed => "the maximum gap must be positive, and at least the minimum gap"
+      :deadline_too_soon => "the deadline must be positive, and at least the minimum gap"
+      :deadline_between_checks => "no run of allowed gaps ends on the deadline"
+      :budget_too_small(needed) => "it takes a budget of at least {needed} to reach the deadline"
+    }
+  }
+}
+
+// Says what it means for a plan to meet the limits. Only claims use it.
+pub spec fn Limits.are_met_by(self, checks: [Duration]) -> Bool {
+  1 <= checks.size <= @budget
+    and checks[checks.size - 1] == @deadline
+    and every i in 0..checks.size { @allow_gap(gap_before(checks, i)) }
+}
+
+pub spec fn Limits.allow_gap(self, micros: Int) -> Bool {
+  micros > 0 and @min_gap.micros() <= micros <= @max_gap.micros()
+}
+
+// The microseconds between a check and the one before it, or the job's start.
+pub spec fn gap_before(checks: [Duration], i: Int) -> Int {
+  if i < 0 or i >= checks.size { return 0 }
+  checks[i].micros() - if i == 0 { 0 } else { checks[i - 1].micros() }
+}
+
+// Limits that some plan can meet, in microseconds. Any number of checks from `fewest` to `most` can
+// reach the deadline, and is within the budget.
+pub data Bounds { min_gap: Micros, max_gap: Micros, deadline: Micros, fewest: Micros, most: Micros }
+  where 1 <= min_gap <= max_gap
+    and 1 <= fewest <= most
+    and most * min_gap <= deadline <= fewest * max_gap
+
+internal fn Limits.bounds(self) -> Bounds fails Impossible {
+  claim fails == not @are_possible()
+  claim if succeeds {
+    result.min_gap == max(@min_gap.micros(), 1)
+      and result.max_gap == @max_gap.micros()
+      and result.deadline == @deadline.micros()
+      and result.most <= @budget
+  }
+
+  // Checks strictly increase, so there's a smallest gap even if the caller wants none.
+  min_gap = max(@min_gap.micros(), 1)
+  max_gap = @max_gap.micros()
+  deadline = @deadline.micros()
+  if max_gap < min_gap { fail :no_gap_allowed }
+  if deadline < min_gap { fail :deadline_too_soon }
+
+  fewest = deadline.ceil_div(max_gap)
+  room = deadline / min_gap
+  if fewest > room { fail :deadline_between_checks }
+  if fewest > @budget { fail :budget_too_small(fewest) }
+  Bounds { min_gap, max_gap, deadline, fewest, most: min(room, @budget) }
+}
+
+// The arithmetic behind a refusal. The lemma below shows that it turns no valid plan away.
+pub spec fn Limits.are_possible(self) -> Bool {
+  min_gap = max(@min_gap.micros(), 1)
+  if @max_gap.micros() < min_gap or @deadline.micros() < min_gap { return false }
+  fewest = @deadline.micros().ceil_div(@max_gap.micros())
+  fewest <= @budget and fewest * min_gap <= @deadline.micros()
+}
+
+pub proof fn limits_with_a_plan_are_possible(limits: Limits, checks: [Duration]) {
+  require limits.are_met_by(checks)
+  claim limits.are_possible()
+
+  gaps_add_up(limits, checks, checks.size)
+}
+
+proof fn gaps_add_up(limits: Limits, checks: [Duration], count: Int) {
+  require limits.are_met_by(checks), 1 <= count <= checks.size
+  claim count * max(limits.min_gap.micros(), 1) <= checks[count - 1].micros()
+  claim checks[count - 1].micros() <= count * limits.max_gap.micros()
+
+  prove limits.allow_gap(gap_before(checks, count - 1))
+
+  if count > 1 { gaps_add_up(limits, checks, count - 1) }
+}
