@@ -3,7 +3,11 @@
 
 pub module
 
+import ./src/evidence
 import ./src/limits
 
 pub type Limits = limits.Limits
 pub type Impossible = limits.Impossible
+pub type Evidence = evidence.Evidence
+pub type Status = evidence.Status
+pub type BadReport = evidence.BadReport

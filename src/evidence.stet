@@ -1,0 +1,69 @@
+// What a job's status checks show about its duration.
+
+must only panic explicitly
+
+import ./limits { Micros }
+
+pub type Status = running | done
+
+// A job's duration is more than `running_at`, and at most `done_at` if it has been seen done. A job
+// is taken to be running at its start.
+pub type Evidence { internal readonly running_at: Micros, internal readonly done_at: Micros? }
+  // The evidence is always a span of time, and never just the moment of a check.
+  claim if @done_at is some(done_at) { @running_at < done_at }
+
+pub type BadReport = before_start | done_too_early | running_after_done
+
+pub BadReport is Shown {
+  fn text(self) -> Text {
+    match self {
+      :before_start => "a check can't come before the job's start"
+      :done_too_early => "a job can only be done after its start, and after it was seen running"
+      :running_after_done => "a job can only be running before it was seen done"
+    }
+  }
+}
+
+pub fn Evidence.new() -> Evidence {
+  claim result.running_at == 0 and result.done_at is none
+
+  Evidence { running_at: 0, done_at: none }
+}
+
+// Adds a check that was made `elapsed` after the job's start. Checks may be reported in any order.
+pub fn Evidence.report(edit self, elapsed: Duration, status: Status) fails BadReport {
+  spec at = elapsed.micros()
+
+  claim fails
+    == (at < 0 or match status {
+      :running => old @done_at is some(done_at) and at >= done_at
+      :done => at <= old @running_at
+    })
+
+  claim @running_at
+    == if succeeds and status is :running { max(old @running_at, at) } else { old @running_at }
+
+  claim if succeeds and status is :done {
+    @done_at is some(done_at) and done_at == min(old @done_at else at, at)
+  } else {
+    @done_at == old @done_at
+  }
+
+  micros = Micros.of(elapsed.micros()) else fail :before_start
+  match status {
+    :running => {
+      if @done_at is some(done_at) and micros >= done_at { fail :running_after_done }
+      @running_at = max(@running_at, micros)
+    }
+    :done => {
+      if micros <= @running_at { fail :done_too_early }
+      @done_at = min(@done_at else micros, micros)
+    }
+  }
+}
+
+// The latest time at which the job is known to have been running.
+pub fn Evidence.last_running(self) -> Duration { @running_at * 1us }
+
+// The earliest time at which the job was seen done.
+pub fn Evidence.first_done(self) -> Duration? { @done_at.map(micros => micros * 1us) }
