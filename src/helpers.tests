@@ -1,0 +1,15 @@
+import ./evidence { Evidence }
+
+// A job that was seen running at one time, and done at a later one.
+pub fn finished(running_at: Duration, done_at: Duration) -> Evidence {
+  var evidence = abandoned(running_at)
+  evidence.report(done_at, :done)
+  evidence
+}
+
+// A job that was never seen done.
+pub fn abandoned(running_at: Duration) -> Evidence {
+  var evidence = Evidence()
+  evidence.report(running_at, :running)
+  evidence
+}
