@@ -85,6 +85,17 @@ spec fn is_update(bin: Bin, earlier: Bin, evidence: Evidence, memory: Memory) ->
   abandoned == 0 and (finished - 1) * span < one_job * overlap < (finished + 1) * span
 }
 
+// Where the last bin with any weight ends. A job that's still running then has outlasted them all.
+pub fn Histogram.experience(self) -> Edge {
+  claim every bin in @bins {
+    if bin.finished + bin.abandoned > 0 { bin.end <= result }
+  }
+
+  claim result == 0 or any bin in @bins { bin.finished + bin.abandoned > 0 and bin.end == result }
+
+  @bins.filter(bin => bin.finished + bin.abandoned > 0).map(bin => bin.end).max() else 0
+}
+
 fn Histogram.end(self) -> Edge { @bins.last()?.end else 0 }
 
 // Adds empty bins until one holds this duration.

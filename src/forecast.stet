@@ -1,0 +1,76 @@
+// The chance that the next job will still be running at each time.
+
+must only panic explicitly
+
+import ./histogram { Edge, Histogram, next_edge, one_job }
+import ./limits { Bounds, Micros }
+
+pub data Point { at: Edge, running: F64 }
+
+// Starts at time 0 with a chance of 1, and is a straight line from each point to the next.
+pub type Curve { pub readonly points: List<Point> } where points.size >= 1
+
+// The chance is level after the last point.
+pub fn Curve.running_at(self, at: Micros) -> F64 {
+  next = @points.partition_point(point => point.at <= at)
+  if next == 0 { return 1.0 }
+  before = @points[next - 1]
+  after = @points.get(next) else return before.running
+  progress = F64(at - before.at) / F64(after.at - before.at)
+  before.running + (after.running - before.running) * progress
+}
+
+// What experience alone says, by the Kaplan-Meier estimate. An abandoned job counts as running for
+// as long as it was watched, and after that as behaving like the jobs that ran longer.
+pub fn learned(histogram: Histogram) -> Curve {
+  var points: List<Point> = [Point { at: 0, running: 1.0 }], running = 1.0
+  var unaccounted = total_weight(histogram)
+  for bin in histogram.bins {
+    if unaccounted <= 0 { break }
+    running *= 1.0 - F64(bin.finished) / F64(unaccounted)
+    unaccounted -= bin.finished + bin.abandoned
+    points.push(Point { at: bin.end, running })
+  }
+
+  Curve { points }
+}
+
+// What a plan should expect up to its deadline. After n jobs, the next has one chance in n + 1 of
+// being unlike them all. Without that, a plan would leave no checks for a slow or a quick surprise.
+pub fn forecast(histogram: Histogram, bounds: Bounds) -> Curve {
+  known = learned(histogram)
+  surprise = 1.0 / (F64(total_weight(histogram)) / F64(one_job) + 1.0)
+  scale = F64(typical_duration(known, bounds))
+
+  // Both the abandoned jobs here and the surprise below thin out as 1 / time. The best gaps for
+  // that grow by a constant factor, which is the usual exponential backoff.
+  var points = copy known.points
+  last = points[points.size - 1]
+  var edge = last.at
+  while edge < bounds.deadline {
+    decreases bounds.deadline - edge
+
+    edge = next_edge(edge)
+    points.push(Point { at: edge, running: last.running * F64(last.at) / F64(edge) })
+  }
+
+  for edit point in points {
+    point.running = (1.0 - surprise) * point.running + surprise * scale / (scale + F64(point.at))
+  }
+
+  Curve { points }
+}
+
+fn total_weight(histogram: Histogram) -> i128 {
+  var total: i128 = 0
+  for bin in histogram.bins { total += bin.finished + bin.abandoned }
+  total
+}
+
+// The median, or as far toward it as jobs have been watched. With no experience, the limits are the
+// only hint of what timescale the caller has in mind.
+fn typical_duration(known: Curve, bounds: Bounds) -> Edge {
+  if known.points.size == 1 { return max(bounds.min_gap, bounds.deadline / 1000) }
+  known.points.first_where(point => point.running <= 0.5)?.at
+    else known.points[known.points.size - 1].at
+}

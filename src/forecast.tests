@@ -1,0 +1,55 @@
+import ./evidence { Evidence }
+import ./helpers { abandoned, finished, histogram_of }
+import ./limits { Limits }
+
+fn Curve.is_near(self, at: Duration, chance: F64) -> Bool {
+  (@running_at(Micros(at.micros())) - chance).abs() < 0.001
+}
+
+fn an_hour() -> Bounds {
+  Limits { budget: 10, min_gap: 10s, max_gap: 1h, deadline: 1h }.bounds()
+}
+
+test "the chance falls evenly over each job's span" {
+  curve = learned(histogram_of([finished(10s, 20s), finished(40s, 60s)]))
+  expect curve.is_near(9s, 1.0) and curve.is_near(15s, 0.75) and curve.is_near(30s, 0.5)
+  expect curve.is_near(50s, 0.25) and curve.is_near(61s, 0.0) and curve.is_near(9h, 0.0)
+}
+
+test "a job that was abandoned early is taken to be like those that ran longer" {
+  curve = learned(histogram_of([finished(1s, 2s), abandoned(5s), finished(40s, 60s)]))
+  expect curve.is_near(3s, 2.0 / 3.0) and curve.is_near(39s, 2.0 / 3.0)
+  expect curve.is_near(50s, 1.0 / 3.0) and curve.is_near(61s, 0.0)
+}
+
+test "jobs that timed out aren't taken to have finished at the deadline" {
+  curve = learned(histogram_of([finished(0s, 60s), abandoned(60s)]))
+  expect curve.is_near(30s, 0.75) and curve.is_near(61s, 0.5) and curve.is_near(9h, 0.5)
+}
+
+test "with no experience, the forecast takes its scale from the limits" {
+  curve = forecast(Histogram(), an_hour())
+  expect curve.is_near(0s, 1.0) and curve.is_near(10s, 0.5) and curve.is_near(90s, 0.1)
+}
+
+test "a surprise gets less likely with experience" {
+  after_one = forecast(histogram_of([finished(59s, 60s)]), an_hour())
+  after_nine = forecast(histogram_of(List.filled(9, finished(59s, 60s))), an_hour())
+  expect after_one.is_near(19m, 0.5 / 20.0) and after_nine.is_near(19m, 0.1 / 20.0)
+}
+
+test "abandoned jobs are expected to finish some time after all experience" {
+  curve = forecast(histogram_of(List.filled(999, abandoned(60ms))), an_hour())
+  expect curve.is_near(60ms, 1.0) and curve.is_near(120ms, 0.5) and curve.is_near(600ms, 0.1)
+}
+
+test "any forecast falls from 1, never reaches 0, and covers the deadline" (jobs: List<Evidence>) {
+  histogram = histogram_of(jobs)
+  points = forecast(histogram, an_hour()).points
+  expect points[0] == Point { at: 0, running: 1.0 }
+  expect points[points.size - 1].at >= max(an_hour().deadline, histogram.experience())
+
+  for i in 1..points.size {
+    expect points[i - 1].at < points[i].at and points[i - 1].running >= points[i].running > 0.0
+  }
+}
