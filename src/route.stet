@@ -1,0 +1,55 @@
+// A route is a job's start, at time 0, followed by the times of its checks.
+
+must only panic explicitly
+
+import ./forecast { Curve }
+import ./limits { Bounds, Micros }
+
+// Says that the times lead from the start to the deadline by allowed gaps, however many there are.
+pub spec fn is_route(times: [Micros], bounds: Bounds) -> Bool {
+  times.size >= 2
+    and times[0] == 0
+    and times[times.size - 1] == bounds.deadline
+    and (every time in times { time <= bounds.deadline })
+    and every i in 1..times.size { bounds.min_gap <= times[i] - times[i - 1] <= bounds.max_gap }
+}
+
+// The expected time until a job is noticed, or given up on. Each gap is waited out by the jobs that
+// are running at its start. A job's own duration is the same whatever the route, so the route with
+// the least wait is also the one that notices it least late.
+pub fn expected_wait(times: [Micros], curve: Curve) -> F64 {
+  var wait = 0.0
+  for i in 1..times.size {
+    wait += F64(times[i] - times[i - 1]) * curve.running_at(times[i - 1])
+  }
+
+  wait
+}
+
+// Checks at a fixed interval, to within a microsecond.
+pub fn even_route(bounds: Bounds, checks: Int) -> List<Micros> {
+  require bounds.fewest <= checks <= bounds.most
+  claim is_route(result, bounds) and result.size == checks + 1
+
+  gap = bounds.deadline / checks
+  short_gaps = checks - bounds.deadline % checks
+  List.filled_by(checks + 1, i => Micros(i * gap + max(0, i - short_gaps)))
+}
+
+// Follows `many` and then crosses over to `few`, so as to make exactly this many checks. It crosses
+// where a gap of `many` lies inside a gap of `few`, so the new gap's length is between theirs.
+pub fn splice(few: [Micros], many: [Micros], checks: Int, bounds: Bounds) -> List<Micros> {
+  proved require is_route(few, bounds), is_route(many, bounds), few.size <= checks + 1 < many.size
+  claim is_route(result, bounds) and result.size == checks + 1
+
+  extra = checks + 1 - few.size
+  var cross = 1
+  while many[cross + extra] > few[cross] {
+    invariant 1 <= cross < few.size and few[cross - 1] <= many[cross - 1 + extra]
+    decreases few.size - cross
+
+    cross += 1
+  }
+
+  many[..cross + extra] + few[cross..]
+}

@@ -1,0 +1,21 @@
+import ./forecast { learned }
+import ./helpers { finished, histogram_of }
+
+const bounds = Bounds { min_gap: 1, max_gap: 10, deadline: 20, fewest: 2, most: 20 }
+
+expect even_route(bounds, 2) == [0, 10, 20]
+expect even_route(bounds, 6) == [0, 3, 6, 9, 12, 16, 20]
+
+test "a splice has any number of checks between its two routes" {
+  few: List<Micros> = [0, 10, 12, 20]
+  many: List<Micros> = [0, 8, 11, 14, 15, 17, 20]
+  expect splice(few, many, 3, bounds) == few
+  expect splice(few, many, 4, bounds) == [0, 8, 11, 14, 20]
+  expect splice(few, many, 5, bounds) == [0, 8, 11, 14, 15, 20]
+}
+
+test "the expected wait is the mean time of the check that notices the job" {
+  // Half of the jobs are noticed at 2 ms, a quarter at 5 ms and a quarter at 9 ms.
+  curve = learned(histogram_of([finished(1ms, 2ms), finished(4ms, 6ms)]))
+  expect (expected_wait([0, 2000, 5000, 9000], curve) - 4500.0).abs() < 0.01
+}
