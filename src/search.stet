@@ -1,0 +1,158 @@
+// Finds the route with the least expected wait, among some candidate times.
+//
+// Dynamic programming finds the best route when each check has a price and there's no budget. The
+// price is then adjusted until the budget is just spent. That gives the same answer as a table with
+// a row for each check, because every extra check saves no more than the one before it, and it
+// takes a dozen or so linear passes however large the budget is.
+
+must only panic explicitly
+
+import ./forecast { Curve, Point }
+import ./limits { Bounds, Micros }
+import ./route { even_route, expected_wait, is_route, splice }
+
+// A time at which a check could be made, and the chance that the job is running then.
+type Stop { at: Micros, running: F64 }
+
+// The candidates must increase, and include the even route with the fewest checks.
+pub fn best_route(candidates: [Micros], curve: Curve, bounds: Bounds) -> List<Micros> {
+  proved require are_candidates(candidates, bounds)
+  claim is_route(result, bounds) and result.size <= bounds.most + 1
+
+  stops = candidates.map(at => Stop { at, running: curve.running_at(at) })
+  var many = cheapest_route(stops, bounds, 0.0)
+  if many.size <= bounds.most + 1 { return many }
+
+  // `few` is within the budget and `many` is over it. `few` is only a guess until `settled`, the
+  // most checks within the budget for which the best route is known, catches up with it.
+  var few = even_route(bounds, bounds.fewest), settled = bounds.fewest - 1
+  while settled < bounds.most {
+    invariant is_route(few, bounds) and is_route(many, bounds)
+    invariant few.size <= bounds.most + 1 < many.size
+    decreases many.size + bounds.most - settled
+
+    // At this price the two cost the same, so any route that's cheaper lies between them.
+    saving = expected_wait(few, curve) - expected_wait(many, curve)
+    found = cheapest_route(stops, bounds, saving / F64(many.size - few.size))
+    checks = found.size - 1
+    if checks <= settled or found.size >= many.size { break }
+
+    if checks <= bounds.most {
+      few = found
+      settled = checks
+    } else {
+      many = found
+    }
+  }
+
+  // If the two are tied at that price, then so is any splice of them.
+  splice(few, many, bounds.most, bounds)
+}
+
+pub spec fn are_candidates(times: [Micros], bounds: Bounds) -> Bool {
+  times.size >= 2
+    and times[0] == 0
+    and times[times.size - 1] == bounds.deadline
+    and every time in times { time <= bounds.deadline }
+}
+
+// The best route to one stop, as a way of going on to later ones. What that costs is a straight
+// line in the time of the next check. `best_from` is when it overtakes the departure before it.
+type Departure { index: Size, stop: Stop, cost: F64, best_from: Int }
+
+fn Departure.cost_to(self, at: Micros) -> F64 { @cost + F64(at - @stop.at) * @stop.running }
+
+// The route for which the expected wait, plus the price of its checks, is least.
+fn cheapest_route(stops: [Stop], bounds: Bounds, price: F64) -> List<Micros> {
+  proved require stops.size >= 2, stops[0].at == 0, stops[stops.size - 1].at == bounds.deadline
+  proved require every stop in stops { stop.at <= bounds.deadline }
+  claim is_route(result, bounds)
+
+  var costs = List<F64?>.filled(stops.size, none), previous = List<Size?>.filled(stops.size, none)
+  costs[0] = 0.0
+
+  var departures = Deque<Departure>(), offered = 0
+  for index, stop in stops {
+    invariant are_links(previous, stops, bounds)
+    invariant every departure in departures { departure.index < stops.size }
+
+    while offered < index and stop.at - stops[offered].at >= bounds.min_gap {
+      invariant every departure in departures { departure.index < stops.size }
+
+      if costs[offered] is some(cost) {
+        departure = Departure { index: offered, stop: stops[offered], cost, best_from: 0 }
+        offer(edit departures, departure, bounds)
+      }
+
+      offered += 1
+    }
+
+    while departures.size >= 2 and departures[1].best_from <= stop.at { departures.pop_front() }
+
+    best = departures.first() else continue
+    if bounds.min_gap <= stop.at - stops[best.index].at <= bounds.max_gap {
+      costs[index] = best.cost_to(stop.at) + price
+      previous[index] = best.index
+    }
+  }
+
+  trace_back(previous, stops, bounds)
+}
+
+// Adds the latest departure, and drops those that would now never be the best.
+fn offer(edit departures: Deque<Departure>, take departure: Departure, bounds: Bounds) {
+  while departures.last() is some(last) {
+    decreases departures.size
+
+    departure.best_from = overtaking_time(last, departure, bounds)
+    if departure.best_from > last.best_from { break }
+    departures.pop_back()
+  }
+
+  departures.push_back(departure)
+}
+
+// When the later departure becomes the better one. It stays so, since fewer jobs wait for its next
+// check. At the latest, that's when the maximum gap rules the earlier one out.
+fn overtaking_time(earlier: Departure, later: Departure, bounds: Bounds) -> Int {
+  expiry = earlier.stop.at + bounds.max_gap + 1
+  lag = later.cost - earlier.cost_to(later.stop.at)
+  if lag <= 0.0 { return min(later.stop.at, expiry) }
+
+  gain = earlier.stop.running - later.stop.running
+  if gain <= 0.0 { return expiry }
+  delay = (lag / gain).ceil().to_int(0, bounds.max_gap) else return expiry
+  min(later.stop.at + delay, expiry)
+}
+
+// Says that each stop that can be reached is an allowed gap after the stop that it's linked to.
+spec fn are_links(previous: [Size?], stops: [Stop], bounds: Bounds) -> Bool {
+  previous.size == stops.size and every index, link in previous {
+    if link is some(from) {
+      from < stops.size and bounds.min_gap <= stops[index].at - stops[from].at <= bounds.max_gap
+    }
+  }
+}
+
+fn trace_back(previous: [Size?], stops: [Stop], bounds: Bounds) -> List<Micros> {
+  proved require are_links(previous, stops, bounds)
+  proved require stops.size >= 2, stops[stops.size - 1].at == bounds.deadline
+  claim is_route(result, bounds)
+
+  var index = stops.size - 1, times: List<Micros> = [bounds.deadline]
+  while stops[index].at > 0 {
+    invariant 0 <= index < stops.size and times.size >= 1
+    invariant times[0] == bounds.deadline and times[times.size - 1] == stops[index].at
+    invariant every time in times { time <= bounds.deadline }
+    invariant every i in 1..times.size {
+      bounds.min_gap <= times[i - 1] - times[i] <= bounds.max_gap
+    }
+
+    decreases stops[index].at
+
+    index = previous[index] else panic("the candidates include a route to the deadline")
+    times.push(stops[index].at)
+  }
+
+  times.reversed()
+}
