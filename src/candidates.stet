@@ -1,0 +1,66 @@
+// Chooses the times among which the search looks for checks.
+
+must only panic explicitly
+
+import ./forecast { Curve }
+import ./limits { Bounds, Micros }
+import ./route { even_route }
+import ./search { are_candidates }
+
+// With these, a check can go within about a sixteenth of a gap of its ideal place.
+const candidates_per_check = 8
+const extra_candidates = 256
+
+pub fn candidates(curve: Curve, bounds: Bounds) -> List<Micros> {
+  claim are_candidates(result, bounds)
+
+  // The even routes make sure that some route exists, and that none is worse than a fixed interval.
+  var times = even_route(bounds, bounds.fewest) + even_route(bounds, bounds.most)
+
+  // These cross a quiet stretch with as few checks as the maximum gap allows.
+  for at in 0..bounds.deadline by bounds.max_gap {
+    times.push(Micros(at))
+    times.push(Micros(bounds.deadline - at))
+  }
+
+  times.append(where_jobs_finish(curve, bounds))
+  times.retain(at => 0 < at < bounds.deadline)
+  times.sort()
+  times.dedup()
+  [Micros(0)] + times + [bounds.deadline]
+}
+
+// A part of the curve, and how many checks it deserves compared with the others.
+type Stretch { start: Micros, width: Micros, demand: F64 }
+
+// The edges of the bins, and more times inside the busy ones. Without limits on the gaps, the ideal
+// rate of checks goes as the square root of the rate at which jobs finish.
+fn where_jobs_finish(curve: Curve, bounds: Bounds) -> List<Micros> {
+  var stretches = List<Stretch>(), total_demand = 0.0
+  for i in 1..curve.points.size {
+    start = curve.points[i - 1].at
+    end = min(curve.points[i].at, bounds.deadline)
+    if start >= end { break }
+
+    // Rounding can make a level stretch rise a little.
+    finishing = max(curve.running_at(start) - curve.running_at(end), 0.0)
+    demand = (finishing * F64(end - start)).sqrt()
+    stretches.push(Stretch { start, width: end - start, demand })
+    total_demand += demand
+  }
+
+  wanted = F64(bounds.most) * F64(candidates_per_check) + F64(extra_candidates)
+  var times = List<Micros>()
+  for stretch in stretches {
+    share = if total_demand > 0.0 { stretch.demand / total_demand } else { 0.0 }
+
+    // A stretch gets its start, and at most one time for each microsecond.
+    count = (wanted * share).ceil().to_int_clamped(1, max(stretch.width, 1))
+    for i in 0..count {
+      offset = stretch.width.mul_div(i, count, :floor) else never
+      times.push(Micros.of(stretch.start + offset) else panic("a stretch ends by the deadline"))
+    }
+  }
+
+  times
+}

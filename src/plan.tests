@@ -1,0 +1,109 @@
+import random
+import ./evidence { Evidence }
+import ./helpers { abandoned, finished, histogram_of }
+import ./route { even_route, expected_wait }
+
+fn gaps(checks: [Duration]) -> List<Duration> {
+  List.filled_by(checks.size, i => if i == 0 { checks[0] } else { checks[i] - checks[i - 1] })
+}
+
+fn expect_within(limits: Limits, checks: [Duration]) {
+  expect checks.size <= limits.budget and checks.last() == limits.deadline
+  expect gaps(checks).all(gap => gap > 0s and limits.min_gap <= gap <= limits.max_gap)
+}
+
+test "checks gather where jobs finish" {
+  histogram = histogram_of(List.filled(200, finished(55s, 65s)))
+  checks = plan(histogram, Limits { budget: 10, min_gap: 1s, max_gap: 10m, deadline: 5m })
+  expect checks.size == 10
+  expect checks.count(at => 55s < at < 66s) >= 7
+}
+
+test "a long quiet start takes no more checks than the maximum gap needs" {
+  histogram = histogram_of(List.filled(1000, finished(59m, 60m)))
+  checks = plan(histogram, Limits { budget: 80, min_gap: 1s, max_gap: 1m, deadline: 70m })
+  expect checks.count(at => at < 58m) == 57
+  expect checks.count(at => 58m < at < 61m) >= 12
+}
+
+test "limits that leave one plan get that plan" {
+  histogram = histogram_of([finished(1s, 2s)])
+  limits = each(
+    Limits { budget: 9, min_gap: 7s, max_gap: 7s, deadline: 21s },
+    Limits { budget: 3, min_gap: 0s, max_gap: 7s, deadline: 21s },
+    Limits { budget: 9, min_gap: 7s, max_gap: 8s, deadline: 21s },
+  )
+
+  expect plan(histogram, limits) == [7s, 14s, 21s]
+}
+
+test "an unlimited budget checks as often as the minimum gap allows" {
+  limits = Limits { budget: Int.max_value(), min_gap: 1s, max_gap: 1m, deadline: 10m }
+  expect gaps(plan(histogram_of([finished(0s, 10m)]), limits)) == List.filled(600, 1s)
+}
+
+test "impossible limits are refused" {
+  limits = Limits { budget: 5, min_gap: 1s, max_gap: 10s, deadline: 1m }
+  expect plan(Histogram(), limits) fails :budget_too_small(6)
+}
+
+test "the shortest and the longest deadlines get plans" {
+  longest = (1 << 60) * 1us
+  histogram = histogram_of([each(finished(0s, 1us), finished(1s, longest), abandoned(longest))])
+  limits = Limits { budget: 20, min_gap: 0s, max_gap: longest, deadline: each(1us, 2us, longest) }
+  expect_within(limits, plan(histogram, limits))
+}
+
+test "any limits get a valid plan or a refusal" (
+  jobs: List<Evidence>,
+  budget: i8,
+  min_gap: Duration,
+  max_gap: Duration,
+  deadline: Duration,
+) {
+  limits = Limits { budget, min_gap, max_gap, deadline }
+  checks = plan(histogram_of(jobs), limits) catch _ { return }
+  expect_within(limits, checks)
+}
+
+// A few clusters of jobs, and limits that can be met. Both range over several orders of magnitude.
+fn random_case(seed: u32) -> (Histogram, Limits) {
+  var rng = random.new(seed), jobs = List<Evidence>()
+  checks = rng.between(1, 20)
+  gap = rng.between(1, 10.pow(rng.between(1, 5))) * 1ms
+  deadline = gap * checks
+  for _ in 0..rng.below(4) {
+    from = deadline * rng.between(1, 1200) / 1000 / 10.pow(rng.below(2))
+    to = from + deadline / rng.between(2, 200)
+    jobs.grow_by(
+      rng.between(1, 20),
+      if rng.chance(0.2) { abandoned(from) } else { finished(from, to) },
+    )
+  }
+
+  limits = Limits {
+    budget: checks + rng.below(12),
+    min_gap: gap / rng.between(1, 50),
+    max_gap: gap * rng.between(10, 100) / 10,
+    deadline,
+  }
+
+  (histogram_of(jobs), limits)
+}
+
+test "a plan beats a fixed interval, and is close to the best on a fine grid" (seed: u32) {
+  (histogram, limits) = random_case(seed)
+  expect_within(limits, plan(histogram, limits))
+
+  bounds = limits.bounds()
+  curve = forecast(histogram, bounds)
+  wait = expected_wait(plan_route(histogram, bounds), curve)
+  expect wait <= expected_wait(even_route(bounds, bounds.most), curve) * (1.0 + 1e-9)
+
+  var grid = List.filled_by(4001, i => Micros(bounds.deadline * i / 4000))
+  unavoidable = expected_wait(grid, curve)
+  grid = (grid + even_route(bounds, bounds.fewest)).sorted()
+  grid.dedup()
+  best = expected_wait(best_route(grid, curve, bounds), curve)
+  expect wait - unavoidable <= 1.1 * (best - unavoidable)
+}
