@@ -5,8 +5,8 @@ must only panic explicitly
 import ./candidates { candidates }
 import ./forecast { forecast }
 import ./histogram { Histogram }
-import ./limits { Bounds, Impossible, Limits, Micros }
-import ./route { is_route }
+import ./limits { Bounds, Impossible, Limits, Micros, gap_before }
+import ./route { is_route, widened }
 import ./search { best_route }
 
 // Planning takes time and memory for each check. So that a budget of Int.max_value() can mean "no
@@ -16,10 +16,23 @@ const most_optional_checks = 100_000
 // Returns the times of the checks, counted from the job's start.
 pub fn plan(histogram: Histogram, limits: Limits) -> List<Duration> fails Impossible {
   claim fails == not limits.are_possible()
-  claim if succeeds { limits.are_met_by(result) }
+  claim if succeeds {
+    limits.are_met_by(result) and widens_after(result, histogram.experience())
+  }
 
-  route = plan_route(histogram, limits.bounds())
+  // The forecast already makes the best gaps grow beyond all experience. But the search has only so
+  // many candidates, and its gaps can wobble.
+  bounds = limits.bounds()
+  route = widened(plan_route(histogram, bounds), histogram.experience(), bounds)
   route[1..].map(at => at * 1us)
+}
+
+// Says that no gap that starts at or after this time is longer than the next.
+pub spec fn widens_after(checks: [Duration], micros: Int) -> Bool {
+  every i in 0..checks.size - 1 {
+    start = checks[i].micros() - gap_before(checks, i)
+    if start >= micros { gap_before(checks, i) <= gap_before(checks, i + 1) }
+  }
 }
 
 fn plan_route(histogram: Histogram, allowed: Bounds) -> List<Micros> {

@@ -19,6 +19,23 @@ test "checks gather where jobs finish" {
   expect checks.count(at => 55s < at < 66s) >= 7
 }
 
+test "with no experience, the gaps grow by a steady factor" {
+  limits = Limits { budget: 10, min_gap: 1s, max_gap: 1h, deadline: 1023s }
+  widths = gaps(plan(Histogram(), limits))
+  expect widths.size == 10 and 1s <= widths[0] < 1.1s
+  for i in 1..10 {
+    expect widths[i - 1] * 19 / 10 < widths[i] < widths[i - 1] * 21 / 10
+  }
+}
+
+test "a job that outlasts all experience gets widening gaps, up to the maximum" {
+  histogram = histogram_of(List.filled(20, finished(8s, 12s)))
+  checks = plan(histogram, Limits { budget: 20, min_gap: 1s, max_gap: 10m, deadline: 1h })
+  widths = copy gaps(checks)[checks.count(at => at < 12.5s) + 1..]
+  expect widths[0] < 1m and widths.last() == 10m and widths.is_sorted()
+  expect widths[0] < widths[1] < widths[2] < widths[3]
+}
+
 test "a long quiet start takes no more checks than the maximum gap needs" {
   histogram = histogram_of(List.filled(1000, finished(59m, 60m)))
   checks = plan(histogram, Limits { budget: 80, min_gap: 1s, max_gap: 1m, deadline: 70m })
@@ -106,4 +123,12 @@ test "a plan beats a fixed interval, and is close to the best on a fine grid" (s
   grid.dedup()
   best = expected_wait(best_route(grid, curve, bounds), curve)
   expect wait - unavoidable <= 1.1 * (best - unavoidable)
+}
+
+test "widening leaves a plan's wait no worse" (seed: u32) {
+  (histogram, limits) = random_case(seed)
+  curve = forecast(histogram, limits.bounds())
+  route = [Micros(0)] + plan(histogram, limits).map(at => Micros(at.micros()))
+  unsorted = plan_route(histogram, limits.bounds())
+  expect expected_wait(route, curve) <= expected_wait(unsorted, curve) * (1.0 + 1e-9)
 }

@@ -53,3 +53,37 @@ pub fn splice(few: [Micros], many: [Micros], checks: Int, bounds: Bounds) -> Lis
 
   many[..cross + extra] + few[cross..]
 }
+
+// Puts the gaps that start at or after `from` in increasing order. Where jobs finish at a falling
+// rate, moving a shorter gap ahead of a longer one never adds to the expected wait.
+pub fn widened(route: [Micros], from: Int, bounds: Bounds) -> List<Micros> {
+  proved require is_route(route, bounds)
+  claim is_route(result, bounds) and result.size == route.size
+  claim every i in 2..result.size {
+    if result[i - 2] >= from { result[i - 1] - result[i - 2] <= result[i] - result[i - 1] }
+  }
+
+  first = route.find_where(at => at >= from) else return copy route
+  var gaps = List<Int>()
+  for i in first + 1..route.size {
+    invariant gaps.size == i - first - 1 and gaps.sum() == route[i - 1] - route[first]
+    invariant every gap in gaps { bounds.min_gap <= gap <= bounds.max_gap }
+
+    gaps.push(route[i] - route[i - 1])
+  }
+
+  gaps.sort()
+
+  var times = copy route[..first + 1]
+  for done, gap in gaps {
+    invariant times.size == first + 1 + done
+    invariant times[times.size - 1] + gaps[done..].sum() == bounds.deadline
+    invariant every i in 0..=first { times[i] == route[i] }
+    invariant every i in first + 1..times.size { times[i] - times[i - 1] == gaps[i - first - 1] }
+    invariant every time in times { time <= bounds.deadline }
+
+    times.push(Micros(times[times.size - 1] + gap))
+  }
+
+  times
+}

@@ -19,3 +19,10 @@ test "the expected wait is the mean time of the check that notices the job" {
   curve = learned(histogram_of([finished(1ms, 2ms), finished(4ms, 6ms)]))
   expect (expected_wait([0, 2000, 5000, 9000], curve) - 4500.0).abs() < 0.01
 }
+
+test "widening sorts the gaps from a given time on" {
+  route: List<Micros> = [0, 5, 7, 14, 15, 20]
+  expect widened(route, 0, bounds) == [0, 1, 3, 8, 13, 20]
+  expect widened(route, each(6, 7), bounds) == [0, 5, 7, 8, 13, 20]
+  expect widened(route, each(15, 21), bounds) == route
+}
