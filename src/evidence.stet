@@ -67,3 +67,6 @@ pub fn Evidence.last_running(self) -> Duration { @running_at * 1us }
 
 // The earliest time at which the job was seen done.
 pub fn Evidence.first_done(self) -> Duration? { @done_at.map(micros => micros * 1us) }
+
+// Says that no check after the job's start has been reported.
+pub fn Evidence.is_empty(self) -> Bool { @running_at == 0 and @done_at is none }
