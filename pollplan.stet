@@ -10,11 +10,13 @@ must only panic explicitly
 import ./src/evidence
 import ./src/forecast { learned }
 import ./src/histogram { Histogram }
+import ./src/job as jobs
 import ./src/limits { Micros }
 import ./src/plan as planning
 
 pub type Limits = limits.Limits
 pub type Impossible = limits.Impossible
+pub type Job = jobs.Job
 pub type Evidence = evidence.Evidence
 pub type Status = evidence.Status
 pub type BadReport = evidence.BadReport
@@ -36,21 +38,38 @@ pub fn Planner.plan(self, kind: Str, within: Limits) -> List<Duration> fails Imp
   planning.plan(@histogram(kind), within)
 }
 
-// Learns from one job, whether or not it was seen done. Record each job once.
-pub fn Planner.record(edit self, kind: Str, seen: Evidence) {
-  claim if seen.is_empty() {
-    identical(self, old self)
-  } else {
-    @histogram(kind).follows((old self).histogram(kind), seen, old @memory)
-  }
+// Plans a job's checks, and returns a Job that says when each is due. Pass it to `finish`
+// afterward.
+pub fn Planner.start(self, kind: Str, within: Limits) -> Job fails Impossible {
+  claim fails == not within.are_possible()
+  claim if succeeds { result.is_new(kind, within) }
 
-  claim every other: Text {
-    other == kind or identical(@histograms.get(other), (old @histograms).get(other))
-  }
+  jobs.start(kind, within, @plan(kind, within))
+}
+
+// Learns from a job that's done, or that you've given up on.
+pub fn Planner.finish(edit self, take job: Job) {
+  claim @has_learned(old self, old job.kind, old job.evidence)
+
+  @record(job.kind, job.evidence)
+}
+
+// Learns from a job whose checks you scheduled yourself, or read from a log. Record each job once.
+pub fn Planner.record(edit self, kind: Str, seen: Evidence) {
+  claim @has_learned(old self, kind, seen)
 
   // A job that was never checked says nothing, so it shouldn't fade those that were.
   if seen.is_empty() { return }
   @histograms.get_or_insert(kind, Histogram()).record(seen, @memory)
+}
+
+// Says that this is `before` with one more job of this kind, and the other kinds as they were.
+spec fn Planner.has_learned(self, before: Planner, kind: Str, seen: Evidence) -> Bool {
+  if seen.is_empty() { return identical(self, before) }
+
+  @histogram(kind).follows(before.histogram(kind), seen, before.memory) and every other: Text {
+    other == kind or identical(@histograms.get(other), before.histograms.get(other))
+  }
 }
 
 // Estimates the share of this kind's jobs that are done by this time, from 0 to 1. Returns none if

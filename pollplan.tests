@@ -45,3 +45,23 @@ test "a slow job never gets later plans refused" {
   planner.record("export", finished(1000h, 2000h))
   expect planner.plan("export", usual).last() == 20m
 }
+
+test "jobs that overlap keep their own plans, and all get learned" {
+  var planner = Planner(1_000_000)
+  checks = planner.plan("export", usual)
+  var quick = planner.start("export", usual), slow = planner.start("export", usual)
+
+  quick.report(checks[0], :done)
+  planner.finish(quick)
+  for due in checks {
+    expect slow.next_check() == due
+    slow.report(due, :running)
+  }
+
+  planner.finish(slow)
+  expect planner.share_done_by("export", 1h)?.to_fixed(2) == "0.50"
+}
+
+test "a job can't start under impossible limits" {
+  expect Planner().start("export", Limits { ..usual, budget: 1 }) fails :budget_too_small(2)
+}

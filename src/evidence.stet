@@ -32,22 +32,8 @@ pub fn Evidence.new() -> Evidence {
 
 // Adds a check that was made `elapsed` after the job's start. Checks may be reported in any order.
 pub fn Evidence.report(edit self, elapsed: Duration, status: Status) fails BadReport {
-  spec at = elapsed.micros()
-
-  claim fails
-    == (at < 0 or match status {
-      :running => old @done_at is some(done_at) and at >= done_at
-      :done => at <= old @running_at
-    })
-
-  claim @running_at
-    == if succeeds and status is :running { max(old @running_at, at) } else { old @running_at }
-
-  claim if succeeds and status is :done {
-    @done_at is some(done_at) and done_at == min(old @done_at else at, at)
-  } else {
-    @done_at == old @done_at
-  }
+  claim fails == not (old self).allows(elapsed, status)
+  claim if succeeds { @follows(old self, elapsed, status) } else { self == old self }
 
   micros = Micros.of(elapsed.micros()) else fail :before_start
   match status {
@@ -59,6 +45,25 @@ pub fn Evidence.report(edit self, elapsed: Duration, status: Status) fails BadRe
       if micros <= @running_at { fail :done_too_early }
       @done_at = min(@done_at else micros, micros)
     }
+  }
+}
+
+pub spec fn Evidence.allows(self, elapsed: Duration, status: Status) -> Bool {
+  at = elapsed.micros()
+  match status {
+    :running => at >= 0 and not (@done_at is some(done_at) and at >= done_at)
+    :done => at > @running_at
+  }
+}
+
+// Says that this is `before` with one more check. Each status moves only its own end of the span.
+pub spec fn Evidence.follows(self, before: Evidence, elapsed: Duration, status: Status) -> Bool {
+  at = elapsed.micros()
+  match status {
+    :running => @running_at == max(before.running_at, at) and @done_at == before.done_at
+    :done => @running_at == before.running_at
+      and @done_at is some(done_at)
+      and done_at == min(before.done_at else at, at)
   }
 }
 

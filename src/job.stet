@@ -1,0 +1,108 @@
+// Follows one job through its plan. Real checks are made late, or get no answer, and the limits
+// have to hold all the same.
+
+must only panic explicitly
+
+import ./evidence { BadReport, Evidence, Status }
+import ./limits { Limits, Micros }
+
+// It's unique, so that a planner can't learn from the same job twice.
+pub unique type Job {
+  pub readonly kind: Text,
+  pub readonly evidence: Evidence,
+  pub readonly checks_made: Size,
+  internal readonly budget: Int,
+  internal readonly min_gap: Micros,
+  internal readonly max_gap: Micros,
+  internal readonly checked_at: Micros,     // The latest check, whether or not it was answered.
+  internal readonly planned: List<Micros>,  // The checks that are still to come.
+}
+  claim 1 <= @min_gap <= @max_gap
+  claim @planned.is_empty() or @checks_made + @planned.size <= @budget
+
+pub fn start(kind: Str, limits: Limits, checks: [Duration]) -> Job {
+  proved require limits.are_possible(), limits.are_met_by(checks)
+  claim result.is_new(kind, limits)
+  claim result.planned == checks.map(at => at.micros())
+
+  Job {
+    kind,
+    evidence: Evidence(),
+    checks_made: 0,
+    budget: limits.budget,
+    min_gap: max(limits.min_gap.micros(), 1),
+    max_gap: limits.max_gap.micros(),
+    checked_at: 0,
+    planned: checks.map(at => Micros.of(at.micros()) else panic("checks come after the start")),
+  }
+}
+
+pub spec fn Job.is_new(self, kind: Str, limits: Limits) -> Bool {
+  @kind == kind
+    and @evidence.is_empty()
+    and @checks_made == 0
+    and @checked_at == 0
+    and @budget == limits.budget
+    and @min_gap == max(limits.min_gap.micros(), 1)
+    and @max_gap == limits.max_gap.micros()
+    and not @planned.is_empty()
+}
+
+// When to check next, counted from the job's start. Returns none once the job has been seen done,
+// or its plan has run out. If the last check wasn't on time, this one moves to keep the gaps.
+pub fn Job.next_check(self) -> Duration? {
+  claim if result is some(due) {
+    @checks_made < @budget and @min_gap <= due.micros() - @checked_at <= @max_gap
+  }
+
+  claim if @is_done() or @planned.is_empty() {
+    result is none
+  } else if @min_gap <= @planned[0] - @checked_at <= @max_gap {
+    result is some(due) and due.micros() == @planned[0]
+  } else {
+    result is not none or @checked_at + @min_gap > 1 << 60
+  }
+
+  if @is_done() { return none }
+  due: Int = try @planned.first()
+  Duration.checked_from_micros(due.clamp(@checked_at + @min_gap, @checked_at + @max_gap))
+}
+
+pub fn Job.is_done(self) -> Bool { @evidence.done_at is not none }
+
+// Reports a check that was made `elapsed` after the job's start.
+pub fn Job.report(edit self, elapsed: Duration, status: Status) fails BadReport {
+  claim if succeeds { @counts_check(old self, elapsed) } else { identical(self, old self) }
+  claim fails == not (old @evidence).allows(elapsed, status)
+  claim if succeeds { @evidence.follows(old @evidence, elapsed, status) }
+
+  at = Micros.of(elapsed.micros()) else fail :before_start
+  @evidence.report(elapsed, status)
+  @spend_check(at)
+}
+
+// Reports a check that failed to get a status. It uses up a check, and teaches nothing.
+pub fn Job.report_no_answer(edit self, elapsed: Duration) fails BadReport {
+  claim fails == (elapsed < 0s)
+  claim if succeeds { @counts_check(old self, elapsed) } else { identical(self, old self) }
+  claim @evidence == old @evidence
+
+  @spend_check(Micros.of(elapsed.micros()) else fail :before_start)
+}
+
+spec fn Job.counts_check(self, before: Job, elapsed: Duration) -> Bool {
+  @checks_made == before.checks_made + 1
+    and @checked_at == max(before.checked_at, elapsed.micros())
+    and (@budget, @min_gap, @max_gap) == (before.budget, before.min_gap, before.max_gap)
+}
+
+// A check stands for the next planned one, even if it's early, and for any others that are due.
+fn Job.spend_check(edit self, at: Micros) {
+  if not @planned.is_empty() {
+    overdue = @planned.partition_point(due => due <= at)
+    @planned.remove_range(0, max(overdue, 1))
+  }
+
+  @checks_made += 1
+  @checked_at = max(@checked_at, at)
+}
