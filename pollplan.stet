@@ -7,6 +7,7 @@ pub module
 
 must only panic explicitly
 
+import json { Json }
 import ./src/evidence
 import ./src/forecast { learned }
 import ./src/histogram { Histogram }
@@ -24,6 +25,8 @@ pub type Memory = histogram.Memory
 
 // What has been learned about each kind of job.
 pub type Planner { memory: Memory, histograms: Map<Text, Histogram> }
+
+pub Planner is Json { is_saved = true }
 
 // Each new job of a kind takes one part in `memory` from the weight of the earlier ones. A short
 // memory follows changes quickly, and a long one knows more about rare durations.
@@ -47,9 +50,9 @@ pub fn Planner.start(self, kind: Str, within: Limits) -> Job fails Impossible {
   jobs.start(kind, within, @plan(kind, within))
 }
 
-// Learns from a job that's done, or that you've given up on.
-pub fn Planner.finish(edit self, take job: Job) {
-  claim @has_learned(old self, old job.kind, old job.evidence)
+// Learns from a job that's done, or that you've given up on. Finish each job once.
+pub fn Planner.finish(edit self, job: Job) {
+  claim @has_learned(old self, job.kind, job.evidence)
 
   @record(job.kind, job.evidence)
 }

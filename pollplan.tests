@@ -65,3 +65,56 @@ test "jobs that overlap keep their own plans, and all get learned" {
 test "a job can't start under impossible limits" {
   expect Planner().start("export", Limits { ..usual, budget: 1 }) fails :budget_too_small(2)
 }
+
+test "a planner that's saved and read back makes the same plans" {
+  var planner = Planner(7)
+  planner.record("export", finished(20s, 30s))
+  planner.record("export", abandoned(1m))
+
+  var restored = json.decode<Planner>(json.encode(planner))
+  planner.record("export", finished(5s, 8s))
+  restored.record("export", finished(5s, 8s))
+  expect restored.plan("export", usual) == planner.plan("export", usual)
+}
+
+test "a job that's saved and read back carries on" {
+  var job = Planner().start("delivery", usual)
+  job.report(3s, :running)
+
+  var restored = json.decode<Job>(json.encode(job))
+  expect restored.next_check() == job.next_check() and restored.checks_made == 1
+  restored.report(9s, :done)
+  expect (restored.kind, restored.evidence.last_running()) == ("delivery", 3s)
+}
+
+const saved_planner = `{"memory":100,"histograms":{"export":{"bins":[`
+  + `{"start":0,"end":1000,"finished":0,"abandoned":0},`
+  + `{"start":1000,"end":2000,"finished":1000000000,"abandoned":0}]}}}`
+
+test "the saved form stays the same" {
+  var planner = Planner()
+  planner.record("export", finished(1ms, 2ms))
+  expect json.encode(planner) == saved_planner
+}
+
+test "saved data that breaks a rule is refused" {
+  (from, to) = each(
+    (`"memory":100`, `"memory":0`),
+    (`"start":1000`, `"start":999`),
+    (`"end":2000`, `"end":1000`),
+    (`"finished":0`, `"finished":-1`),
+  )
+
+  expect json.try_decode<Planner>(saved_planner.replace(from, to)) is none
+  expect json.try_decode<Evidence>(`{"running_at":5,"done_at":5}`) is none
+
+  saved_job = json.encode(Planner().start("export", usual))
+  expect json.try_decode<Job>(saved_job.replace(`"budget":8`, `"budget":7`)) is none
+}
+
+test "any planner that can be read back can plan and learn" (saved: Histogram, seen: Evidence) {
+  var planner = Planner { memory: 100, histograms: Map.of_pairs([("export", saved)]) }
+  expect planner.plan("export", usual).last() == usual.deadline
+  planner.record("export", seen)
+  expect planner.share_done_by("export", 1m) is some(share) and 0.0 <= share <= 1.0
+}

@@ -2,6 +2,7 @@
 
 must only panic explicitly
 
+import json { Json }
 import ./limits { Micros }
 
 pub type Status = running | done
@@ -11,6 +12,8 @@ pub type Status = running | done
 pub type Evidence { internal readonly running_at: Micros, internal readonly done_at: Micros? }
   // The evidence is always a span of time, and never just the moment of a check.
   claim if @done_at is some(done_at) { @running_at < done_at }
+
+pub Evidence is Json
 
 pub type BadReport = before_start | done_too_early | running_after_done
 

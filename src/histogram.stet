@@ -2,6 +2,7 @@
 
 must only panic explicitly
 
+import json { Json }
 import ./evidence { Evidence }
 import ./limits { Micros }
 
@@ -26,6 +27,8 @@ pub type Histogram { pub readonly bins: List<Bin> = [] }
   claim every i, bin in @bins {
     bin.start == if i == 0 { 0 } else { @bins[i - 1].end }
   }
+
+pub Histogram is Json
 
 // Bins are 1 ms wide at first, and then a 64th of their start. About 800 of them cover an hour.
 pub fn next_edge(edge: Micros) -> Edge {

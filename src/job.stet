@@ -3,11 +3,11 @@
 
 must only panic explicitly
 
+import json { Json }
 import ./evidence { BadReport, Evidence, Status }
 import ./limits { Limits, Micros }
 
-// It's unique, so that a planner can't learn from the same job twice.
-pub unique type Job {
+pub type Job {
   pub readonly kind: Text,
   pub readonly evidence: Evidence,
   pub readonly checks_made: Size,
@@ -19,6 +19,8 @@ pub unique type Job {
 }
   claim 1 <= @min_gap <= @max_gap
   claim @planned.is_empty() or @checks_made + @planned.size <= @budget
+
+pub Job is Json { is_saved = true }
 
 pub fn start(kind: Str, limits: Limits, checks: [Duration]) -> Job {
   proved require limits.are_possible(), limits.are_met_by(checks)
