@@ -87,4 +87,6 @@ pub fn Planner.kinds(self) -> List<Text> { @histograms.keys() }
 
 pub fn Planner.forget(edit self, kind: Str) { _ = @histograms.swap_remove(kind) }
 
-fn Planner.histogram(self, kind: Str) -> Histogram { @histograms.get(kind) else Histogram() }
+const no_jobs = Histogram()
+
+fn Planner.histogram(self, kind: Str) -> read Histogram { @histograms.get(kind) else no_jobs }
