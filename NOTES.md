@@ -13,3 +13,13 @@
 5. A job that I gave up on is never recorded as finished.
 6. Once a job has outlasted all experience, the gaps between my checks never get shorter.
 7. My checks go where they shorten the expected wait the most.
+
+## Other rules
+- A minimum gap of zero or less means no minimum, and checks are then at least a microsecond apart.
+- Limits are refused if no run of allowed gaps ends exactly on the deadline, as with gaps of just 10 s and a deadline of 25 s.
+- A plan may leave some of its budget unspent where the gaps leave no useful room. It spends at most 100,000 checks, unless the maximum gap needs more.
+- A job is taken to be running at its start, so "done" at time zero is refused. So is "done" at the same time as "running".
+- Reports may come in any order. A refused one changes nothing, and spends no check.
+- A late check drops the planned ones that it missed, and delays the next to keep the minimum gap, even past the deadline. An early check stands for the next planned one, so the last can then come before the deadline.
+- A job with no answered check teaches nothing, and doesn't fade the earlier ones.
+- Experience fades with each new job of the same kind, and not with time. Kinds are compared by their exact text.
