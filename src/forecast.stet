@@ -55,7 +55,8 @@ pub fn forecast(histogram: Histogram, bounds: Bounds) -> Curve {
   }
 
   for edit point in points {
-    point.running = (1.0 - surprise) * point.running + surprise * scale / (scale + F64(point.at))
+    running_if_surprise = scale / (scale + F64(point.at))
+    point.running = (1.0 - surprise) * point.running + surprise * running_if_surprise
   }
 
   Curve { points }

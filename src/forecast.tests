@@ -53,3 +53,8 @@ test "any forecast falls from 1, never reaches 0, and covers the deadline" (jobs
     expect points[i - 1].at < points[i].at and points[i - 1].running >= points[i].running > 0.0
   }
 }
+
+test "rounding doesn't keep a forecast from starting at exactly 1" {
+  jobs = [finished(0s, 1152484733186457033 * 1us), finished(0s, 3572798409us)]
+  expect forecast(histogram_of(jobs), an_hour()).running_at(0) == 1.0
+}

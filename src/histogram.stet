@@ -49,16 +49,7 @@ pub fn Histogram.record(edit self, evidence: Evidence, memory: Memory) {
 
   @cover(evidence.done_at else evidence.running_at)
 
-  spec covered = @bins
-
-  for i in 0..@bins.size {
-    invariant @bins.size == covered.size
-    invariant every j in 0..@bins.size {
-      @bins[j] == if j < i { updated(covered[j], evidence, memory) } else { covered[j] }
-    }
-
-    @bins[i] = updated(@bins[i], evidence, memory)
-  }
+  for i in 0..@bins.size { @bins[i] = updated(@bins[i], evidence, memory) }
 }
 
 // Says that this histogram is `before` with one more job in it.

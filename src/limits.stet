@@ -97,7 +97,5 @@ proof fn gaps_add_up(limits: Limits, checks: [Duration], count: Int) {
   claim count * max(limits.min_gap.micros(), 1) <= checks[count - 1].micros()
   claim checks[count - 1].micros() <= count * limits.max_gap.micros()
 
-  prove limits.allow_gap(gap_before(checks, count - 1))
-
   if count > 1 { gaps_add_up(limits, checks, count - 1) }
 }

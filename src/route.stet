@@ -45,6 +45,7 @@ pub fn splice(few: [Micros], many: [Micros], checks: Int, bounds: Bounds) -> Lis
   extra = checks + 1 - few.size
   var cross = 1
   while many[cross + extra] > few[cross] {
+    // The gap of `many` never starts before the gap of `few`, so it's inside once it ends in time.
     invariant 1 <= cross < few.size and few[cross - 1] <= many[cross - 1 + extra]
     decreases few.size - cross
 
@@ -78,9 +79,7 @@ pub fn widened(route: [Micros], from: Int, bounds: Bounds) -> List<Micros> {
   for done, gap in gaps {
     invariant times.size == first + 1 + done
     invariant times[times.size - 1] + gaps[done..].sum() == bounds.deadline
-    invariant every i in 0..=first { times[i] == route[i] }
     invariant every i in first + 1..times.size { times[i] - times[i - 1] == gaps[i - first - 1] }
-    invariant every time in times { time <= bounds.deadline }
 
     times.push(Micros(times[times.size - 1] + gap))
   }

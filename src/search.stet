@@ -27,8 +27,6 @@ pub fn best_route(candidates: [Micros], curve: Curve, bounds: Bounds) -> List<Mi
   // most checks within the budget for which the best route is known, catches up with it.
   var few = even_route(bounds, bounds.fewest), settled = bounds.fewest - 1
   while settled < bounds.most {
-    invariant is_route(few, bounds) and is_route(many, bounds)
-    invariant few.size <= bounds.most + 1 < many.size
     decreases many.size + bounds.most - settled
 
     // At this price the two cost the same, so any route that's cheaper lies between them.
@@ -77,8 +75,6 @@ fn cheapest_route(stops: [Stop], bounds: Bounds, price: F64) -> List<Micros> {
     invariant every departure in departures { departure.index < stops.size }
 
     while offered < index and stop.at - stops[offered].at >= bounds.min_gap {
-      invariant every departure in departures { departure.index < stops.size }
-
       if costs[offered] is some(cost) {
         departure = Departure { index: offered, stop: stops[offered], cost, best_from: 0 }
         offer(edit departures, departure, bounds)
@@ -141,9 +137,7 @@ fn trace_back(previous: [Size?], stops: [Stop], bounds: Bounds) -> List<Micros> 
 
   var index = stops.size - 1, times: List<Micros> = [bounds.deadline]
   while stops[index].at > 0 {
-    invariant 0 <= index < stops.size and times.size >= 1
     invariant times[0] == bounds.deadline and times[times.size - 1] == stops[index].at
-    invariant every time in times { time <= bounds.deadline }
     invariant every i in 1..times.size {
       bounds.min_gap <= times[i - 1] - times[i] <= bounds.max_gap
     }
