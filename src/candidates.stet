@@ -23,7 +23,12 @@ pub fn candidates(curve: Curve, bounds: Bounds) -> List<Micros> {
     times.push(Micros(bounds.deadline - at))
   }
 
-  times.append(where_jobs_finish(curve, bounds))
+  // The minimum gap can push a check out of a busy bin, into a quiet one with few times of its own.
+  for at in where_jobs_finish(curve, bounds) {
+    times.push(at)
+    if at + bounds.min_gap < bounds.deadline { times.push(at + bounds.min_gap) }
+  }
+
   times.retain(at => 0 < at < bounds.deadline)
   times.sort()
   times.dedup()

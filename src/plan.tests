@@ -108,7 +108,7 @@ fn random_case(seed: u32) -> (Histogram, Limits) {
   (histogram_of(jobs), limits)
 }
 
-test "a plan beats a fixed interval, and is close to the best on a fine grid" (seed: u32) {
+fn expect_near_best(seed: u32) {
   (histogram, limits) = random_case(seed)
   expect_within(limits, plan(histogram, limits))
 
@@ -123,6 +123,14 @@ test "a plan beats a fixed interval, and is close to the best on a fine grid" (s
   grid.dedup()
   best = expected_wait(best_route(grid, curve, bounds), curve)
   expect wait - unavoidable <= 1.1 * (best - unavoidable)
+}
+
+test "a plan beats a fixed interval, and is close to the best on a fine grid" (seed: u32) {
+  expect_near_best(seed)
+}
+
+test "a check that the minimum gap pushes out of a busy bin stays close to it" {
+  expect_near_best(3958557879)
 }
 
 test "widening leaves a plan's wait no worse" (seed: u32) {

@@ -75,6 +75,8 @@ fn cheapest_route(stops: [Stop], bounds: Bounds, price: F64) -> List<Micros> {
     invariant every departure in departures { departure.index < stops.size }
 
     while offered < index and stop.at - stops[offered].at >= bounds.min_gap {
+      decreases index - offered
+
       if costs[offered] is some(cost) {
         departure = Departure { index: offered, stop: stops[offered], cost, best_from: 0 }
         offer(edit departures, departure, bounds)
@@ -83,7 +85,11 @@ fn cheapest_route(stops: [Stop], bounds: Bounds, price: F64) -> List<Micros> {
       offered += 1
     }
 
-    while departures.size >= 2 and departures[1].best_from <= stop.at { departures.pop_front() }
+    while departures.size >= 2 and departures[1].best_from <= stop.at {
+      decreases departures.size
+
+      departures.pop_front()
+    }
 
     best = departures.first() else continue
     if bounds.min_gap <= stop.at - stops[best.index].at <= bounds.max_gap {
