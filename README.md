@@ -27,7 +27,7 @@ examples/wait.stet is the same loop with a real clock, and is the one to copy. e
 | Jobs | Fixed interval | Exponential backoff | pollplan |
 |-|-:|-:|-:|
 | Exports of about a minute | 88 s | 23 s | 6 s |
-| Builds of 20 seconds or 8 minutes | 3.6 min | 72 s | 15 s |
+| Builds of 20 seconds or 8 minutes | 3.6 min | 72 s | 10 s |
 | Deliveries of about 30 hours | 5 h | 9 h | 77 min |
 
 ## Calls
@@ -49,7 +49,7 @@ The last check is at the `deadline`. Save a Planner or a Job with `json.encode`,
 ## How it works
 A job's duration lies between its last "running" and its first "done", so it's spread evenly over that span in a histogram, whose bins are 1 ms or about 1.6% wide. A job that was never seen done counts only as having lasted at least that long. Dynamic programming then picks the checks with the least expected wait, allowing a small chance that the next job is unlike all the others. Beyond all experience, and for a new kind, the gaps widen as in exponential backoff.
 
-A plan of 10 checks takes about 0.2 ms, and one of 100,000 about half a second. The planner never spends a check just to learn, so with a budget of three or four its picture stays coarse.
+A plan of 10 checks takes about 0.2 ms, and one of 100,000 about a second. The planner never spends a check just to learn, so with a budget of three or four its picture stays coarse.
 
 ## What's proved
 - A plan's checks strictly increase, keep the minimum and maximum gaps, end on the deadline, and are no more than the budget.

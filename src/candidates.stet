@@ -10,6 +10,7 @@ import ./search { are_candidates }
 // With these, a check can go within about a sixteenth of a gap of its ideal place.
 const candidates_per_check = 8
 const extra_candidates = 256
+const max_gap_runs = 16
 
 pub fn candidates(curve: Curve, bounds: Bounds) -> List<Micros> {
   claim are_candidates(result, bounds)
@@ -17,10 +18,13 @@ pub fn candidates(curve: Curve, bounds: Bounds) -> List<Micros> {
   // The even routes make sure that some route exists, and that none is worse than a fixed interval.
   var times = even_route(bounds, bounds.fewest) + even_route(bounds, bounds.most)
 
-  // These cross a quiet stretch with as few checks as the maximum gap allows.
-  for at in 0..bounds.deadline by bounds.max_gap {
-    times.push(Micros(at))
-    times.push(Micros(bounds.deadline - at))
+  // Runs of maximum gaps cross a quiet stretch with the fewest checks. One leads back from the
+  // deadline, and the others start at various offsets, to suit a stretch between two busy ones.
+  for at in 0..bounds.deadline by bounds.max_gap { times.push(Micros(bounds.deadline - at)) }
+
+  for run in 0..max_gap_runs {
+    offset = bounds.max_gap / max_gap_runs * run
+    for at in offset..bounds.deadline by bounds.max_gap { times.push(Micros(at)) }
   }
 
   // The minimum gap can push a check out of a busy bin, into a quiet one with few times of its own.

@@ -39,8 +39,10 @@ test "a job that outlasts all experience gets widening gaps, up to the maximum" 
 test "a long quiet start takes no more checks than the maximum gap needs" {
   histogram = histogram_of(List.filled(1000, finished(59m, 60m)))
   checks = plan(histogram, Limits { budget: 80, min_gap: 1s, max_gap: 1m, deadline: 70m })
-  expect checks.count(at => at < 58m) == 57
-  expect checks.count(at => 58m < at < 61m) >= 12
+
+  // These jobs fall in two bins, which run from 3518 s to 3629 s.
+  expect checks.count(at => at < 3518s) == 58
+  expect checks.count(at => 3518s < at < 3629s) == 12
 }
 
 test "limits that leave one plan get that plan" {
@@ -108,7 +110,7 @@ fn random_case(seed: u32) -> (Histogram, Limits) {
   (histogram_of(jobs), limits)
 }
 
-fn expect_near_best(seed: u32) {
+fn expect_near_best(seed: u32, factor: F64 = 1.1) {
   (histogram, limits) = random_case(seed)
   expect_within(limits, plan(histogram, limits))
 
@@ -122,7 +124,7 @@ fn expect_near_best(seed: u32) {
   grid = (grid + even_route(bounds, bounds.fewest)).sorted()
   grid.dedup()
   best = expected_wait(best_route(grid, curve, bounds), curve)
-  expect wait - unavoidable <= 1.1 * (best - unavoidable)
+  expect wait - unavoidable <= factor * (best - unavoidable)
 }
 
 test "a plan beats a fixed interval, and is close to the best on a fine grid" (seed: u32) {
@@ -131,6 +133,10 @@ test "a plan beats a fixed interval, and is close to the best on a fine grid" (s
 
 test "a check that the minimum gap pushes out of a busy bin stays close to it" {
   expect_near_best(3958557879)
+}
+
+test "a quiet stretch between two clusters is crossed by maximum gaps" {
+  expect_near_best(3389063232, 1.03)
 }
 
 test "widening leaves a plan's wait no worse" (seed: u32) {
