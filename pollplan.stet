@@ -45,7 +45,7 @@ pub fn Planner.plan(self, kind: Str, within: Limits) -> List<Duration> fails Imp
 // afterward.
 pub fn Planner.start(self, kind: Str, within: Limits) -> Job fails Impossible {
   claim fails == not within.are_possible()
-  claim if succeeds { result.is_new(kind, within) }
+  claim if succeeds { result.is_new(kind, within, @plan(kind, within)) }
 
   jobs.start(kind, within, @plan(kind, within))
 }

@@ -24,8 +24,7 @@ pub Job is Json { is_saved = true }
 
 pub fn start(kind: Str, limits: Limits, checks: [Duration]) -> Job {
   proved require limits.are_possible(), limits.are_met_by(checks)
-  claim result.is_new(kind, limits)
-  claim result.planned == checks.map(at => at.micros())
+  claim result.is_new(kind, limits, checks)
 
   Job {
     kind,
@@ -39,7 +38,8 @@ pub fn start(kind: Str, limits: Limits, checks: [Duration]) -> Job {
   }
 }
 
-pub spec fn Job.is_new(self, kind: Str, limits: Limits) -> Bool {
+// Says that this job has just these checks ahead of it, and none behind it.
+pub spec fn Job.is_new(self, kind: Str, limits: Limits, checks: [Duration]) -> Bool {
   @kind == kind
     and @evidence.is_empty()
     and @checks_made == 0
@@ -47,7 +47,7 @@ pub spec fn Job.is_new(self, kind: Str, limits: Limits) -> Bool {
     and @budget == limits.budget
     and @min_gap == max(limits.min_gap.micros(), 1)
     and @max_gap == limits.max_gap.micros()
-    and not @planned.is_empty()
+    and @planned == checks.map(at => at.micros())
 }
 
 // When to check next, counted from the job's start. Returns none once the job has been seen done,
