@@ -118,3 +118,11 @@ test "any planner that can be read back can plan and learn" (saved: Histogram, s
   planner.record("export", seen)
   expect planner.share_done_by("export", 1m) is some(share) and 0.0 <= share <= 1.0
 }
+
+test "a saved job whose planned checks are out of order, or in its past, is refused" {
+  saved = `{"kind":"export","evidence":{"running_at":0},"checks_made":1,"budget":3,`
+    + `"min_gap":1,"max_gap":50,"checked_at":10,"planned":[20,30]}`
+  expect json.decode<Job>(saved).next_check() == 20us
+  expect json.try_decode<Job>(saved.replace("[20,30]", each("[30,20]", "[20,20]", "[10,30]")))
+    is none
+}

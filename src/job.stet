@@ -19,6 +19,9 @@ pub type Job {
 }
   claim 1 <= @min_gap <= @max_gap
   claim @planned.is_empty() or @checks_made + @planned.size <= @budget
+  claim every i, due in @planned {
+    due > if i == 0 { @checked_at } else { @planned[i - 1] }
+  }
 
 pub Job is Json { is_saved = true }
 
@@ -70,11 +73,15 @@ pub fn Job.next_check(self) -> Duration? {
   Duration.checked_from_micros(due.clamp(@checked_at + @min_gap, @checked_at + @max_gap))
 }
 
-pub fn Job.is_done(self) -> Bool { @evidence.done_at is not none }
+pub fn Job.is_done(self) -> Bool {
+  claim result == (@evidence.first_done() is not none)
+
+  @evidence.done_at is not none
+}
 
 // Reports a check that was made `elapsed` after the job's start.
 pub fn Job.report(edit self, elapsed: Duration, status: Status) fails BadReport {
-  claim if succeeds { @counts_check(old self, elapsed) } else { identical(self, old self) }
+  claim if succeeds { @counts_check(old self, elapsed.micros()) } else { identical(self, old self) }
   claim fails == not (old @evidence).allows(elapsed, status)
   claim if succeeds { @evidence.follows(old @evidence, elapsed, status) }
 
@@ -86,22 +93,36 @@ pub fn Job.report(edit self, elapsed: Duration, status: Status) fails BadReport 
 // Reports a check that failed to get a status. It uses up a check, and teaches nothing.
 pub fn Job.report_no_answer(edit self, elapsed: Duration) fails BadReport {
   claim fails == (elapsed < 0s)
-  claim if succeeds { @counts_check(old self, elapsed) } else { identical(self, old self) }
+  claim if succeeds { @counts_check(old self, elapsed.micros()) } else { identical(self, old self) }
   claim @evidence == old @evidence
 
   @spend_check(Micros.of(elapsed.micros()) else fail :before_start)
 }
 
-spec fn Job.counts_check(self, before: Job, elapsed: Duration) -> Bool {
-  @checks_made == before.checks_made + 1
-    and @checked_at == max(before.checked_at, elapsed.micros())
+// Says that this is `before` with one more check made. It loses its next planned check, and any
+// others that were due by then, and keeps all the rest.
+spec fn Job.counts_check(self, before: Job, at: Int) -> Bool {
+  later = before.planned[min(1, before.planned.size)..]
+  @planned == later.filter(due => due > at)
+    and @checks_made == before.checks_made + 1
+    and @checked_at == max(before.checked_at, at)
+    and @kind == before.kind
     and (@budget, @min_gap, @max_gap) == (before.budget, before.min_gap, before.max_gap)
 }
 
 // A check stands for the next planned one, even if it's early, and for any others that are due.
 fn Job.spend_check(edit self, at: Micros) {
+  claim @counts_check(old self, at)
+  claim @evidence == old @evidence
+
   if not @planned.is_empty() {
     overdue = @planned.partition_point(due => due <= at)
+    spec dropped = @planned[1..max(overdue, 1)]
+    spec kept = @planned[max(overdue, 1)..]
+    proof filter_none(dropped, due => due > at)
+    proof filter_all(kept, due => due > at)
+    proof filter_join(dropped, kept, due => due > at)
+    prove @planned[1..] == dropped + kept
     @planned.remove_range(0, max(overdue, 1))
   }
 
