@@ -20,6 +20,7 @@
 - A plan may leave some of its budget unspent where the gaps leave no useful room. It spends at most 100,000 checks, unless the maximum gap needs more.
 - A job is taken to be running at its start, so "done" at time zero is refused. So is "done" at the same time as "running".
 - Reports may come in any order. A refused one changes nothing, and spends no check.
+- A job that has counted 2^56 checks, as only edited saved data could say, refuses any more reports.
 - A late check drops the planned ones that it missed, and delays the next to keep the minimum gap, even past the deadline. An early check stands for the next planned one, so the last can then come before the deadline.
 - A job with no answered check teaches nothing, and doesn't fade the earlier ones.
 - Experience fades with each new job of the same kind, and not with time. Kinds are compared by their exact text.

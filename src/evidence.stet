@@ -15,7 +15,7 @@ pub type Evidence { internal readonly running_at: Micros, internal readonly done
 
 pub Evidence is Json
 
-pub type BadReport = before_start | done_too_early | running_after_done
+pub type BadReport = before_start | done_too_early | running_after_done | too_many_checks
 
 pub BadReport is Shown {
   fn text(self) -> Text {
@@ -23,6 +23,7 @@ pub BadReport is Shown {
       :before_start => "a check can't come before the job's start"
       :done_too_early => "a job can only be done after its start, and after it was seen running"
       :running_after_done => "a job can only be running before it was seen done"
+      :too_many_checks => "a job can't count more than 2^56 checks"
     }
   }
 }

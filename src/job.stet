@@ -82,22 +82,28 @@ pub fn Job.is_done(self) -> Bool {
 // Reports a check that was made `elapsed` after the job's start.
 pub fn Job.report(edit self, elapsed: Duration, status: Status) fails BadReport {
   claim if succeeds { @counts_check(old self, elapsed.micros()) } else { identical(self, old self) }
-  claim fails == not (old @evidence).allows(elapsed, status)
+  claim succeeds == ((old @evidence).allows(elapsed, status) and old @checks_made < 1 << 56)
   claim if succeeds { @evidence.follows(old @evidence, elapsed, status) }
 
   at = Micros.of(elapsed.micros()) else fail :before_start
+  if not @can_count_check() { fail :too_many_checks }
   @evidence.report(elapsed, status)
   @spend_check(at)
 }
 
 // Reports a check that failed to get a status. It uses up a check, and teaches nothing.
 pub fn Job.report_no_answer(edit self, elapsed: Duration) fails BadReport {
-  claim fails == (elapsed < 0s)
+  claim succeeds == (elapsed >= 0s and old @checks_made < 1 << 56)
   claim if succeeds { @counts_check(old self, elapsed.micros()) } else { identical(self, old self) }
   claim @evidence == old @evidence
 
-  @spend_check(Micros.of(elapsed.micros()) else fail :before_start)
+  at = Micros.of(elapsed.micros()) else fail :before_start
+  if not @can_count_check() { fail :too_many_checks }
+  @spend_check(at)
 }
+
+// No job lives long enough to fill its count, but saved data can say that it has.
+fn Job.can_count_check(self) -> Bool { Size.of(@checks_made + 1) is not none }
 
 // Says that this is `before` with one more check made. It loses its next planned check, and any
 // others that were due by then, and keeps all the rest.
@@ -112,6 +118,7 @@ spec fn Job.counts_check(self, before: Job, at: Int) -> Bool {
 
 // A check stands for the next planned one, even if it's early, and for any others that are due.
 fn Job.spend_check(edit self, at: Micros) {
+  require @can_count_check()
   claim @counts_check(old self, at)
   claim @evidence == old @evidence
 

@@ -62,3 +62,15 @@ test "however late the checks are, they keep the limits and reach the deadline" 
 
   expect last >= usual.deadline
 }
+
+test "a saved job whose count is full refuses a report, and doesn't panic" {
+  var job = json.decode<Job>(
+    `{"kind":"export","evidence":{"running_at":0},"checks_made":72057594037927935,"budget":1,`
+      + `"min_gap":1,"max_gap":1,"checked_at":0,"planned":[]}`
+  )
+
+  job.report(1s, :running)
+  expect job.report(2s, each(Status.all)) fails :too_many_checks
+  expect job.report_no_answer(2s) fails :too_many_checks
+  expect job.checks_made == 1 << 56 and job.evidence.last_running() == 1s and not job.is_done()
+}
