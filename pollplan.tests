@@ -102,6 +102,7 @@ test "saved data that breaks a rule is refused" {
     (`"memory":100`, `"memory":0`),
     (`"start":1000`, `"start":999`),
     (`"end":2000`, `"end":1000`),
+    (`"end":2000`, `"end":2001`),
     (`"finished":0`, `"finished":-1`),
   )
 

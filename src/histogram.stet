@@ -27,6 +27,8 @@ pub type Histogram { pub readonly bins: List<Bin> = [] }
   claim every i, bin in @bins {
     bin.start == if i == 0 { 0 } else { @bins[i - 1].end }
   }
+  // A wide bin would blur a job over times at which it was known to be running, or done.
+  claim every bin in @bins { bin.end - bin.start <= max(1000, bin.start / 64) }
 
 pub Histogram is Json
 
@@ -54,12 +56,26 @@ pub fn Histogram.record(edit self, evidence: Evidence, memory: Memory) {
 
 // Says that this histogram is `before` with one more job in it.
 pub spec fn Histogram.follows(self, before: Histogram, evidence: Evidence, memory: Memory) -> Bool {
-  @end() >= (evidence.done_at else evidence.running_at)
+  (@bins.last()?.end else 0) >= (evidence.done_at else evidence.running_at)
     and @bins.size >= before.bins.size
     and every i, bin in @bins {
       earlier = before.bins.get(i) else Bin { start: bin.start, end: bin.end }
-      is_update(bin, earlier, evidence, memory)
+      is_update(bin, earlier, evidence, memory) and (i < before.bins.size or has_full_width(bin))
     }
+}
+
+spec fn has_full_width(bin: Bin) -> Bool { bin.end - bin.start == max(1000, bin.start / 64) }
+
+// A job is never piled up where it was noticed, or anywhere else. If it was noticed at 64 s and
+// last seen running 10 s before, no bin gains more than a tenth of it.
+pub proof fn no_job_is_piled_up(now: Histogram, before: Histogram, seen: Evidence, memory: Memory) {
+  require now.follows(before, seen, memory)
+  claim if seen.done_at is some(noticed) {
+    every i, bin in now.bins {
+      gain = bin.finished - (before.bins.get(i)?.finished else 0)
+      (gain - 1) * (noticed - seen.running_at) < one_job * max(1000, noticed / 64)
+    }
+  }
 }
 
 spec fn is_update(bin: Bin, earlier: Bin, evidence: Evidence, memory: Memory) -> Bool {
@@ -98,6 +114,8 @@ fn Histogram.cover(edit self, duration: Micros) {
   claim every i, bin in @bins {
     bin == ((old @bins).get(i) else Bin { start: bin.start, end: bin.end })
   }
+
+  claim every i in old @bins.size..@bins.size { has_full_width(@bins[i]) }
 
   var start = @end()
   while start < duration {

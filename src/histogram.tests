@@ -51,3 +51,11 @@ test "the longest duration needs only a few thousand bins" {
   expect histogram.bins.size < 2100
   expect histogram.bins.sum(bin => bin.finished) == one_job
 }
+
+test "bins are 1 ms wide until 64 ms, and then about 1.6%" {
+  var histogram = Histogram()
+  histogram.record(finished(0s, 1h), 100)
+  widths = histogram.bins.map(bin => bin.end - bin.start)
+  expect widths[..65] == List.filled(65, 1000) and widths[65..67] == [1015, 1031]
+  expect histogram.bins[65..].all(bin => 0.0156 < F64(bin.end) / F64(bin.start) - 1.0 < 0.0157)
+}
