@@ -25,12 +25,17 @@ pub type Memory = histogram.Memory
 
 // What has been learned about each kind of job.
 pub type Planner { memory: Memory, histograms: Map<Text, Histogram> }
+  claim every method { @memory == old @memory }
 
 pub Planner is Json { is_saved = true }
 
 // Each new job of a kind takes one part in `memory` from the weight of the earlier ones. A short
 // memory follows changes quickly, and a long one knows more about rare durations.
-pub fn Planner.new(memory: Memory = 100) -> Planner { Planner { memory, histograms: Map() } }
+pub fn Planner.new(memory: Memory = 100) -> Planner {
+  claim result.memory == memory and result.histograms.is_empty()
+
+  Planner { memory, histograms: Map() }
+}
 
 // Returns when to check on the next job of this kind. The last check is at the deadline.
 pub fn Planner.plan(self, kind: Str, within: Limits) -> List<Duration> fails Impossible {
@@ -66,11 +71,16 @@ pub fn Planner.record(edit self, kind: Str, seen: Evidence) {
   @histograms.get_or_insert(kind, Histogram()).record(seen, @memory)
 }
 
-// Says that this is `before` with one more job of this kind, and the other kinds as they were.
+// Says that this is `before` with one more job of this kind, and all else as it was.
 spec fn Planner.has_learned(self, before: Planner, kind: Str, seen: Evidence) -> Bool {
   if seen.is_empty() { return identical(self, before) }
 
-  @histogram(kind).follows(before.histogram(kind), seen, before.memory) and every other: Text {
+  @histogram(kind).follows(before.histogram(kind), seen, before.memory)
+    and @keeps_all_but(kind, before)
+}
+
+spec fn Planner.keeps_all_but(self, kind: Str, before: Planner) -> Bool {
+  @memory == before.memory and every other: Text {
     other == kind or identical(@histograms.get(other), before.histograms.get(other))
   }
 }
@@ -78,15 +88,29 @@ spec fn Planner.has_learned(self, before: Planner, kind: Str, seen: Evidence) ->
 // Estimates the share of this kind's jobs that are done by this time, from 0 to 1. Returns none if
 // no job of this kind has been recorded.
 pub fn Planner.share_done_by(self, kind: Str, elapsed: Duration) -> F64? {
+  claim (result is not none) == @histograms.has(kind)
+
   curve = learned(try @histograms.get(kind))
   at = Micros.of(elapsed.micros()) else return 0.0
   1.0 - curve.running_at(at)
 }
 
-pub fn Planner.kinds(self) -> List<Text> { @histograms.keys() }
+pub fn Planner.kinds(self) -> List<Text> {
+  claim every kind: Text { result.has(kind) == @histograms.has(kind) }
 
-pub fn Planner.forget(edit self, kind: Str) { _ = @histograms.swap_remove(kind) }
+  @histograms.keys()
+}
+
+pub fn Planner.forget(edit self, kind: Str) {
+  claim not @histograms.has(kind) and @keeps_all_but(kind, old self)
+
+  _ = @histograms.swap_remove(kind)
+}
 
 const no_jobs = Histogram()
 
-fn Planner.histogram(self, kind: Str) -> read Histogram { @histograms.get(kind) else no_jobs }
+fn Planner.histogram(self, kind: Str) -> read Histogram {
+  claim if @histograms.get(kind) is some(known) { result == known } else { result.bins.is_empty() }
+
+  @histograms.get(kind) else no_jobs
+}

@@ -25,6 +25,18 @@ test "a kind that's forgotten starts over" {
   expect planner.plan("export", usual) == Planner().plan("export", usual)
 }
 
+test "forgetting one kind leaves the others, and the memory, as they were" {
+  var planner = Planner(2), expected = Planner(2)
+  forgotten = each("export", "build", "delivery", "unknown")
+  for i, kind in ["export", "build", "delivery"] {
+    planner.record(kind, finished(i * 1m, 5m))
+    if kind != forgotten { expected.record(kind, finished(i * 1m, 5m)) }
+  }
+
+  planner.forget(forgotten)
+  expect planner == expected
+}
+
 test "a job that was never checked teaches nothing" {
   var planner = Planner()
   planner.record("export", Evidence())

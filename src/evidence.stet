@@ -72,10 +72,22 @@ pub spec fn Evidence.follows(self, before: Evidence, elapsed: Duration, status: 
 }
 
 // The latest time at which the job is known to have been running.
-pub fn Evidence.last_running(self) -> Duration { @running_at * 1us }
+pub fn Evidence.last_running(self) -> Duration {
+  claim result.micros() == @running_at
+
+  @running_at * 1us
+}
 
 // The earliest time at which the job was seen done.
-pub fn Evidence.first_done(self) -> Duration? { @done_at.map(micros => micros * 1us) }
+pub fn Evidence.first_done(self) -> Duration? {
+  claim result?.micros() == @done_at
+
+  @done_at.map(micros => micros * 1us)
+}
 
 // Says that no check after the job's start has been reported.
-pub fn Evidence.is_empty(self) -> Bool { @running_at == 0 and @done_at is none }
+pub fn Evidence.is_empty(self) -> Bool {
+  claim result == (@last_running() == 0s and @first_done() is none)
+
+  @running_at == 0 and @done_at is none
+}
