@@ -40,7 +40,7 @@ pub fn candidates(curve: Curve, bounds: Bounds) -> List<Micros> {
 }
 
 // A part of the curve, and how many checks it deserves compared with the others.
-type Stretch { start: Micros, width: Micros, demand: F64 }
+type Stretch { start: Micros, end: Micros, demand: F64 } where start < end
 
 // The edges of the bins, and more times inside the busy ones. Without limits on the gaps, the ideal
 // rate of checks goes as the square root of the rate at which jobs finish.
@@ -54,7 +54,7 @@ fn where_jobs_finish(curve: Curve, bounds: Bounds) -> List<Micros> {
     // Rounding can make a level stretch rise a little.
     finishing = max(curve.running_at(start) - curve.running_at(end), 0.0)
     demand = (finishing * F64(end - start)).sqrt()
-    stretches.push(Stretch { start, width: end - start, demand })
+    stretches.push(Stretch { start, end, demand })
     total_demand += demand
   }
 
@@ -64,10 +64,11 @@ fn where_jobs_finish(curve: Curve, bounds: Bounds) -> List<Micros> {
     share = if total_demand > 0.0 { stretch.demand / total_demand } else { 0.0 }
 
     // A stretch gets its start, and at most one time for each microsecond.
-    count = (wanted * share).ceil().to_int_clamped(1, max(stretch.width, 1))
+    width = stretch.end - stretch.start
+    count = (wanted * share).ceil().to_int_clamped(1, width)
     for i in 0..count {
-      offset = stretch.width.mul_div(i, count, :floor) else never
-      times.push(Micros.of(stretch.start + offset) else panic("a stretch ends by the deadline"))
+      offset = width.mul_div(i, count, :floor) else never
+      times.push(Micros(stretch.start + offset))
     }
   }
 

@@ -37,7 +37,7 @@ pub fn start(kind: Str, limits: Limits, checks: [Duration]) -> Job {
     min_gap: max(limits.min_gap.micros(), 1),
     max_gap: limits.max_gap.micros(),
     checked_at: 0,
-    planned: checks.map(at => Micros.of(at.micros()) else panic("checks come after the start")),
+    planned: checks.map(at => Micros(at.micros())),
   }
 }
 
