@@ -5,7 +5,8 @@
 
 pub module
 
-must only panic explicitly
+must not panic
+must terminate
 
 import json { Json }
 import ./src/evidence

@@ -1,11 +1,11 @@
 // Chooses the times among which the search looks for checks.
 
-must only panic explicitly
+must not panic
 
 import ./forecast { Curve }
 import ./limits { Bounds, Micros }
 import ./route { even_route }
-import ./search { are_candidates }
+import ./search { are_candidates, is_route_among }
 
 // With these, a check can go within about a sixteenth of a gap of its ideal place.
 const candidates_per_check = 8
@@ -16,7 +16,9 @@ pub fn candidates(curve: Curve, bounds: Bounds) -> List<Micros> {
   claim are_candidates(result, bounds)
 
   // The even routes make sure that some route exists, and that none is worse than a fixed interval.
-  var times = even_route(bounds, bounds.fewest) + even_route(bounds, bounds.most)
+  var times = even_route(bounds, bounds.fewest)
+  spec sparsest = times
+  times += even_route(bounds, bounds.most)
 
   // Runs of maximum gaps cross a quiet stretch with the fewest checks. One leads back from the
   // deadline, and the others start at various offsets, to suit a stretch between two busy ones.
@@ -33,10 +35,26 @@ pub fn candidates(curve: Curve, bounds: Bounds) -> List<Micros> {
     if at + bounds.min_gap < bounds.deadline { times.push(at + bounds.min_gap) }
   }
 
-  times.retain(at => 0 < at < bounds.deadline)
+  prove every at in sparsest { times.has(at) }
+  ordered = in_order(times, bounds.deadline)
+  prove is_route_among(sparsest, ordered, bounds)
+  ordered
+}
+
+// The start, the deadline and each of these times that's between them, once each.
+fn in_order(take times: List<Micros>, deadline: Micros) -> List<Micros> {
+  proved require deadline > 0
+  claim result.size >= 2 and result[0] == 0 and result[result.size - 1] == deadline
+  claim every j in 0..result.size {
+    every i in 0..j { result[i] < result[j] }
+  }
+
+  claim every at in old times { at > deadline or result.has(at) }
+
+  times.retain(at => 0 < at < deadline)
   times.sort()
   times.dedup()
-  [Micros(0)] + times + [bounds.deadline]
+  [Micros(0)] + times + [deadline]
 }
 
 // A part of the curve, and how many checks it deserves compared with the others.

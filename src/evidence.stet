@@ -1,6 +1,6 @@
 // What a job's status checks show about its duration.
 
-must only panic explicitly
+must not panic
 
 import json { Json }
 import ./limits { Micros }

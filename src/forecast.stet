@@ -1,6 +1,6 @@
 // The chance that the next job will still be running at each time.
 
-must only panic explicitly
+must not panic
 
 import ./histogram { Edge, Histogram, next_edge, one_job }
 import ./limits { Bounds, Micros }

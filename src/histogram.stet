@@ -1,6 +1,6 @@
 // How long the jobs of one kind have taken.
 
-must only panic explicitly
+must not panic
 
 import json { Json }
 import ./evidence { Evidence }

@@ -1,7 +1,7 @@
 // Follows one job through its plan. Real checks are made late, or get no answer, and the limits
 // have to hold all the same.
 
-must only panic explicitly
+must not panic
 
 import json { Json }
 import ./evidence { BadReport, Evidence, Status }

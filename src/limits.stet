@@ -1,6 +1,6 @@
 // What a caller asks of a plan, and whether any plan can deliver it.
 
-must only panic explicitly
+must not panic
 
 // A time since a job's start, in microseconds. It has the range of a Duration that isn't negative.
 pub type Micros = Int where 0 <= it <= 1 << 60

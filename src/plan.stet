@@ -1,6 +1,6 @@
 // Plans one job's checks from a histogram and some limits.
 
-must only panic explicitly
+must not panic
 
 import ./candidates { candidates }
 import ./forecast { forecast }

@@ -1,6 +1,6 @@
 // A route is a job's start, at time 0, followed by the times of its checks.
 
-must only panic explicitly
+must not panic
 
 import ./forecast { Curve }
 import ./limits { Bounds, Micros }

@@ -5,7 +5,9 @@
 // a row for each check, because every extra check saves no more than the one before it, and it
 // takes a dozen or so linear passes however large the budget is.
 
-must only panic explicitly
+must not panic
+
+part proofs/search
 
 import ./forecast { Curve, Point }
 import ./limits { Bounds, Micros }
@@ -14,12 +16,12 @@ import ./route { even_route, expected_wait, is_route, splice }
 // A time at which a check could be made, and the chance that the job is running then.
 type Stop { at: Micros, running: F64 }
 
-// The candidates must increase, and include the even route with the fewest checks.
 pub fn best_route(candidates: [Micros], curve: Curve, bounds: Bounds) -> List<Micros> {
   proved require are_candidates(candidates, bounds)
   claim is_route(result, bounds) and result.size <= bounds.most + 1
 
   stops = candidates.map(at => Stop { at, running: curve.running_at(at) })
+  prove times_of(stops) == candidates
   var many = cheapest_route(stops, bounds, 0.0)
   if many.size <= bounds.most + 1 { return many }
 
@@ -47,12 +49,22 @@ pub fn best_route(candidates: [Micros], curve: Curve, bounds: Bounds) -> List<Mi
   splice(few, many, bounds.most, bounds)
 }
 
+// Says that the times increase from the start to the deadline, and that some of them make a route.
 pub spec fn are_candidates(times: [Micros], bounds: Bounds) -> Bool {
   times.size >= 2
     and times[0] == 0
     and times[times.size - 1] == bounds.deadline
-    and every time in times { time <= bounds.deadline }
+    and (every j in 0..times.size {
+      every i in 0..j { times[i] < times[j] }
+    })
+    and any route: List<Micros> { is_route_among(route, times, bounds) }
 }
+
+pub spec fn is_route_among(route: [Micros], times: [Micros], bounds: Bounds) -> Bool {
+  is_route(route, bounds) and every at in route { times.has(at) }
+}
+
+spec fn times_of(stops: [Stop]) -> [Micros] { stops.map(stop => stop.at) }
 
 // The best route to one stop, as a way of going on to later ones. What that costs is a straight
 // line in the time of the next check. `best_from` is when it overtakes the departure before it.
@@ -62,9 +74,15 @@ fn Departure.cost_to(self, at: Micros) -> F64 { @cost + F64(at - @stop.at) * @st
 
 // The route for which the expected wait, plus the price of its checks, is least.
 fn cheapest_route(stops: [Stop], bounds: Bounds, price: F64) -> List<Micros> {
-  proved require stops.size >= 2, stops[0].at == 0, stops[stops.size - 1].at == bounds.deadline
-  proved require every stop in stops { stop.at <= bounds.deadline }
+  proved require are_candidates(times_of(stops), bounds)
   claim is_route(result, bounds)
+
+  prove stops.size >= 2 and stops[0].at == 0 and stops[stops.size - 1].at == bounds.deadline
+  prove every j in 0..stops.size {
+    every i in 0..j { stops[i].at < stops[j].at }
+  } by {
+    prove times_of(stops)[i] < times_of(stops)[j]
+  }
 
   var costs = List<F64?>.filled(stops.size, none), previous = List<Size?>.filled(stops.size, none)
   costs[0] = 0.0
@@ -72,9 +90,19 @@ fn cheapest_route(stops: [Stop], bounds: Bounds, price: F64) -> List<Micros> {
   var departures = Deque<Departure>(), offered = 0
   for index, stop in stops {
     invariant are_links(previous, stops, bounds)
-    invariant every departure in departures { departure.index < stops.size }
+    invariant misses_no_link(previous, stops, bounds, index)
+    invariant costs.size == stops.size and 0 <= offered <= index
+    invariant every i in 0..stops.size { (costs[i] is not none) == is_reached(previous, i) }
+    invariant every i in index..stops.size { previous[i] is none }
+    invariant offered == 0 or stops[index - 1].at - stops[offered - 1].at >= bounds.min_gap
+    invariant are_departures(departures.items(), previous, stops, offered)
+    invariant are_replaced_in_time(departures.items(), bounds)
 
     while offered < index and stop.at - stops[offered].at >= bounds.min_gap {
+      invariant 0 <= offered <= index
+      invariant offered == 0 or stop.at - stops[offered - 1].at >= bounds.min_gap
+      invariant are_departures(departures.items(), previous, stops, offered)
+      invariant are_replaced_in_time(departures.items(), bounds)
       decreases index - offered
 
       if costs[offered] is some(cost) {
@@ -86,6 +114,8 @@ fn cheapest_route(stops: [Stop], bounds: Bounds, price: F64) -> List<Micros> {
     }
 
     while departures.size >= 2 and departures[1].best_from <= stop.at {
+      invariant are_departures(departures.items(), previous, stops, offered)
+      invariant are_replaced_in_time(departures.items(), bounds)
       decreases departures.size
 
       departures.pop_front()
@@ -98,11 +128,19 @@ fn cheapest_route(stops: [Stop], bounds: Bounds, price: F64) -> List<Micros> {
     }
   }
 
+  proof deadline_is_reached(previous, stops, bounds)
   trace_back(previous, stops, bounds)
 }
 
 // Adds the latest departure, and drops those that would now never be the best.
 fn offer(edit departures: Deque<Departure>, take departure: Departure, bounds: Bounds) {
+  proved require are_replaced_in_time(departures.items(), bounds)
+  claim are_replaced_in_time(departures.items(), bounds)
+  claim 1 <= departures.size <= old departures.size + 1
+  claim departures[departures.size - 1].index == (old departure).index
+  claim departures[departures.size - 1].stop.at == (old departure).stop.at
+  claim every i in 0..departures.size - 1 { identical(departures[i], (old departures)[i]) }
+
   while departures.last() is some(last) {
     decreases departures.size
 
@@ -117,6 +155,8 @@ fn offer(edit departures: Deque<Departure>, take departure: Departure, bounds: B
 // When the later departure becomes the better one. It stays so, since fewer jobs wait for its next
 // check. At the latest, that's when the maximum gap rules the earlier one out.
 fn overtaking_time(earlier: Departure, later: Departure, bounds: Bounds) -> Int {
+  claim result <= earlier.stop.at + bounds.max_gap + 1
+
   expiry = earlier.stop.at + bounds.max_gap + 1
   lag = later.cost - earlier.cost_to(later.stop.at)
   if lag <= 0.0 { return min(later.stop.at, expiry) }
@@ -127,31 +167,23 @@ fn overtaking_time(earlier: Departure, later: Departure, bounds: Bounds) -> Int 
   min(later.stop.at + delay, expiry)
 }
 
-// Says that each stop that can be reached is an allowed gap after the stop that it's linked to.
-spec fn are_links(previous: [Size?], stops: [Stop], bounds: Bounds) -> Bool {
-  previous.size == stops.size and every index, link in previous {
-    if link is some(from) {
-      from < stops.size and bounds.min_gap <= stops[index].at - stops[from].at <= bounds.max_gap
-    }
-  }
-}
-
 fn trace_back(previous: [Size?], stops: [Stop], bounds: Bounds) -> List<Micros> {
-  proved require are_links(previous, stops, bounds)
-  proved require stops.size >= 2, stops[stops.size - 1].at == bounds.deadline
+  proved require are_links(previous, stops, bounds), is_reached(previous, stops.size - 1)
+  proved require stops.size >= 2, stops[0].at == 0, stops[stops.size - 1].at == bounds.deadline
   claim is_route(result, bounds)
 
   var index = stops.size - 1, times: List<Micros> = [bounds.deadline]
-  while stops[index].at > 0 {
+  for earlier in reverse 0..stops.size - 1 {
+    invariant index == 0 or (previous[index] is some(from) and from < earlier)
     invariant times[0] == bounds.deadline and times[times.size - 1] == stops[index].at
     invariant every i in 1..times.size {
       bounds.min_gap <= times[i - 1] - times[i] <= bounds.max_gap
     }
 
-    decreases stops[index].at
-
-    index = previous[index] else panic("the candidates include a route to the deadline")
-    times.push(stops[index].at)
+    if previous[index] == earlier {
+      index = earlier
+      times.push(stops[index].at)
+    }
   }
 
   times.reversed()
