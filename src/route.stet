@@ -64,15 +64,23 @@ pub fn widened(route: [Micros], from: Int, bounds: Bounds) -> List<Micros> {
     if result[i - 2] >= from { result[i - 1] - result[i - 2] <= result[i] - result[i - 1] }
   }
 
+  // The gaps are only reordered, and never evened out, and the earlier checks stay where they were.
+  claim is_permutation(gaps_of(result), gaps_of(route))
+  claim every i in 1..route.size {
+    if route[i - 1] < from { result[i] == route[i] }
+  }
+
   first = route.find_where(at => at >= from) else return copy route
   var gaps = List<Int>()
   for i in first + 1..route.size {
     invariant gaps.size == i - first - 1 and gaps.sum() == route[i - 1] - route[first]
+    invariant every k, gap in gaps { gap == route[first + k + 1] - route[first + k] }
     invariant every gap in gaps { bounds.min_gap <= gap <= bounds.max_gap }
 
     gaps.push(route[i] - route[i - 1])
   }
 
+  spec unsorted = gaps
   gaps.sort()
 
   var times = copy route[..first + 1]
@@ -84,5 +92,11 @@ pub fn widened(route: [Micros], from: Int, bounds: Bounds) -> List<Micros> {
     times.push(Micros(times[times.size - 1] + gap))
   }
 
+  prove gaps_of(route) == gaps_of(route)[..first] + unsorted
+  prove gaps_of(times) == gaps_of(route)[..first] + gaps
   times
+}
+
+spec fn gaps_of(route: [Micros]) -> [Int] {
+  range_list(1, route.size).map(i => (route.get(i) else 0) - (route.get(i - 1) else 0))
 }
