@@ -1,0 +1,97 @@
+// A plain model of the planner, which shares no code with it. It keeps each job, has no histogram,
+// and adds up chances where the package multiplies them. Times are in microseconds.
+
+import pollplan { Evidence, Planner }
+import random
+
+// A job that was never seen done has no `done_at`.
+pub data Span { running_at: Int, done_at: Int?, weight: F64 = 1.0 }
+
+pub type Model { memory: Int, spans: List<Span> = [] }
+
+fn Model.record(edit self, span: Span) {
+  for edit earlier in @spans { earlier.weight *= 1.0 - 1.0 / F64(@memory) }
+  @spans.push(span)
+}
+
+// The weight of the jobs that were seen done, and that took more than `from` and at most `to`.
+fn Model.finished_between(self, from: Int, to: Int) -> F64 {
+  var total = 0.0
+  for span in @spans {
+    done_at = span.done_at else continue
+    overlap = max(0, min(to, done_at) - max(from, span.running_at))
+    total += span.weight * F64(overlap) / F64(done_at - span.running_at)
+  }
+
+  total
+}
+
+fn Model.job_count(self) -> F64 { @spans.sum(span => span.weight) }
+
+// Each abandoned job hands its weight on to the jobs that were still being watched after it.
+pub fn Model.share_done_by(self, at: Int) -> F64 {
+  var done = 0.0, from = 0, watched = @job_count(), boost = 1.0
+  for span in @spans.filter(span => span.done_at is none).sorted_by(span => span.running_at) {
+    if span.running_at >= at { break }
+    finished = @finished_between(from, span.running_at)
+    done += boost * finished
+    watched -= finished + span.weight
+    if watched < 1e-9 { return done / @job_count() }
+    boost *= (watched + span.weight) / watched
+    from = span.running_at
+  }
+
+  (done + boost * @finished_between(from, at)) / @job_count()
+}
+
+// The package rounds a span out to its bins. A model without bins is exact for spans that start and
+// end on their edges, so this is the first edge at or after a time.
+pub fn on_edge(at: Int) -> Int {
+  var edge = 0
+  while edge < at { edge += max(1000, edge / 64) }
+  edge
+}
+
+// Teaches a planner and a model the same few clusters of jobs, which take up to about `longest`.
+pub fn taught(edit rng: random.Rng, longest: Int) -> (Planner, Model) {
+  memory = rng.between(5, 10.pow(rng.between(1, 3)))
+  var planner = Planner(memory), model = Model { memory }
+  for _ in 0..rng.between(1, 4) {
+    running_at = on_edge(rng.between(1, longest) / 10.pow(rng.below(2)) + 1)
+    done_at: Int? = if rng.chance(0.75) {
+      on_edge(running_at + 1 + longest / rng.between(2, 100))
+    } else {
+      none
+    }
+
+    var seen = Evidence()
+    seen.report(running_at * 1us, :running)
+    if done_at is some(at) { seen.report(at * 1us, :done) }
+    for _ in 0..rng.between(1, 10) {
+      planner.record("export", seen)
+      model.record(Span { running_at, done_at })
+    }
+  }
+
+  (planner, model)
+}
+
+test "the model gives the answers that were worked out by hand" {
+  var model = Model { memory: 2 }
+  model.record(Span { running_at: 10, done_at: 20 })    // This fades to a quarter of a job,
+  model.record(Span { running_at: 30, done_at: none })  // and this to a half.
+  model.record(Span { running_at: 40, done_at: 60 })
+  sevenths = [10, 15, 35, 50, 60].map(at => (7.0 * model.share_done_by(at)).to_fixed(3))
+  expect sevenths == ["0.000", "0.500", "1.000", "4.000", "7.000"]
+}
+
+test "the share that's done agrees with the model" (seed: u32) {
+  var rng = random.new(seed)
+  longest = rng.between(10_000, 10.pow(rng.between(5, 11)))
+  (planner, model) = taught(edit rng, longest)
+  for step in 0..=100 {
+    at = longest * step * step / 5000
+    expect planner.share_done_by("export", at * 1us) is some(share)
+      and (share - model.share_done_by(at)).abs() < 1e-3
+  }
+}
