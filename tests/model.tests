@@ -5,7 +5,7 @@ import pollplan { Evidence, Planner }
 import random
 
 // A job that was never seen done has no `done_at`.
-pub data Span { running_at: Int, done_at: Int?, weight: F64 = 1.0 }
+data Span { running_at: Int, done_at: Int?, weight: F64 = 1.0 }
 
 pub type Model { memory: Int, spans: List<Span> = [] }
 
@@ -29,7 +29,7 @@ fn Model.finished_between(self, from: Int, to: Int) -> F64 {
 fn Model.job_count(self) -> F64 { @spans.sum(span => span.weight) }
 
 // Each abandoned job hands its weight on to the jobs that were still being watched after it.
-pub fn Model.share_done_by(self, at: Int) -> F64 {
+fn Model.share_done_by(self, at: Int) -> F64 {
   var done = 0.0, from = 0, watched = @job_count(), boost = 1.0
   for span in @spans.filter(span => span.done_at is none).sorted_by(span => span.running_at) {
     if span.running_at >= at { break }
@@ -44,9 +44,28 @@ pub fn Model.share_done_by(self, at: Int) -> F64 {
   (done + boost * @finished_between(from, at)) / @job_count()
 }
 
+// The times at which the share that's done can bend, in order.
+pub fn Model.corners(self) -> List<Int> {
+  @spans.flat_map(span => [span.running_at, span.done_at else span.running_at]).sorted()
+}
+
+// What a plan should expect. After n jobs, the next has one chance in n + 1 of being a surprise.
+// Surprises, and the jobs that outlast all experience, thin out as 1 / time.
+pub fn Model.chances_of_running(self, times: [Int]) -> List<F64> {
+  experience = @corners().last() else panic("the model has been taught")
+  var median = 0
+  while median < experience and @share_done_by(median) < 0.5 { median = on_edge(median + 1) }
+
+  times.map(at => {
+    like_the_rest = (1.0 - @share_done_by(at)) * F64(experience) / F64(max(at, experience))
+    surprise = F64(median) / F64(median + at)
+    (@job_count() * like_the_rest + surprise) / (@job_count() + 1.0)
+  })
+}
+
 // The package rounds a span out to its bins. A model without bins is exact for spans that start and
 // end on their edges, so this is the first edge at or after a time.
-pub fn on_edge(at: Int) -> Int {
+fn on_edge(at: Int) -> Int {
   var edge = 0
   while edge < at { edge += max(1000, edge / 64) }
   edge
