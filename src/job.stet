@@ -125,11 +125,7 @@ fn Job.spend_check(edit self, at: Micros) {
   if not @planned.is_empty() {
     overdue = @planned.partition_point(due => due <= at)
     spec dropped = @planned[1..max(overdue, 1)]
-    spec kept = @planned[max(overdue, 1)..]
     proof filter_none(dropped, due => due > at)
-    proof filter_all(kept, due => due > at)
-    proof filter_join(dropped, kept, due => due > at)
-    prove @planned[1..] == dropped + kept
     @planned.remove_range(0, max(overdue, 1))
   }
 

@@ -21,7 +21,6 @@ pub fn best_route(candidates: [Micros], curve: Curve, bounds: Bounds) -> List<Mi
   claim is_route(result, bounds) and result.size <= bounds.most + 1
 
   stops = candidates.map(at => Stop { at, running: curve.running_at(at) })
-  prove times_of(stops) == candidates
   var many = cheapest_route(stops, bounds, 0.0)
   if many.size <= bounds.most + 1 { return many }
 
@@ -78,31 +77,21 @@ fn cheapest_route(stops: [Stop], bounds: Bounds, price: F64) -> List<Micros> {
   claim is_route(result, bounds)
 
   prove stops.size >= 2 and stops[0].at == 0 and stops[stops.size - 1].at == bounds.deadline
-  prove every j in 0..stops.size {
-    every i in 0..j { stops[i].at < stops[j].at }
-  } by {
-    prove times_of(stops)[i] < times_of(stops)[j]
-  }
 
   var costs = List<F64?>.filled(stops.size, none), previous = List<Size?>.filled(stops.size, none)
   costs[0] = 0.0
 
   var departures = Deque<Departure>(), offered = 0
   for index, stop in stops {
-    invariant are_links(previous, stops, bounds)
-    invariant misses_no_link(previous, stops, bounds, index)
-    invariant costs.size == stops.size and 0 <= offered <= index
+    // Every link so far is allowed, and none is missed. proofs/search.stet says why.
+    invariant are_links(previous, stops, bounds) and misses_no_link(previous, stops, bounds, index)
     invariant every i in 0..stops.size { (costs[i] is not none) == is_reached(previous, i) }
-    invariant every i in index..stops.size { previous[i] is none }
-    invariant offered == 0 or stops[index - 1].at - stops[offered - 1].at >= bounds.min_gap
-    invariant are_departures(departures.items(), previous, stops, offered)
     invariant are_replaced_in_time(departures.items(), bounds)
 
     while offered < index and stop.at - stops[offered].at >= bounds.min_gap {
       invariant 0 <= offered <= index
       invariant offered == 0 or stop.at - stops[offered - 1].at >= bounds.min_gap
       invariant are_departures(departures.items(), previous, stops, offered)
-      invariant are_replaced_in_time(departures.items(), bounds)
       decreases index - offered
 
       if costs[offered] is some(cost) {
@@ -115,7 +104,6 @@ fn cheapest_route(stops: [Stop], bounds: Bounds, price: F64) -> List<Micros> {
 
     while departures.size >= 2 and departures[1].best_from <= stop.at {
       invariant are_departures(departures.items(), previous, stops, offered)
-      invariant are_replaced_in_time(departures.items(), bounds)
       decreases departures.size
 
       departures.pop_front()

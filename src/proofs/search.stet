@@ -77,13 +77,8 @@ proof fn route_is_reached(
   decreases step
 
   times = times_of(stops)
-  prove times[index] == route[step]
-  if step > 0 {
-    prove times.has(route[step - 1])
-    if times.find(route[step - 1]) is some(from) {
-      prove from < index
-      route_is_reached(route, step - 1, from, previous, stops, bounds)
-    }
+  if step > 0 and times.find(route[step - 1]) is some(from) {
+    route_is_reached(route, step - 1, from, previous, stops, bounds)
   }
 }
 
