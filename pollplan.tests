@@ -139,3 +139,25 @@ test "a saved job whose planned checks are out of order, or in its past, is refu
   expect json.try_decode<Job>(saved.replace("[20,30]", each("[30,20]", "[20,20]", "[10,30]")))
     is none
 }
+
+// A generated Histogram seldom has many bins, since each has to start where the last one ends.
+test "a saved planner with any weights in its bins can plan and learn" (
+  weights: List<(histogram.Weight, histogram.Weight)>,
+  seen: Evidence,
+) {
+  var bins = List<Text>()
+  for i, weight in weights {
+    edges = "\"start\":{i * 1000},\"end\":{(i + 1) * 1000}"
+    bins.push("\{{edges},\"finished\":{weight.0},\"abandoned\":{weight.1}}")
+  }
+
+  var planner =
+    json.decode<Planner>(`{"memory":100,"histograms":{"export":{"bins":[` + bins.join(",") + "]}}}")
+  limits = Limits { budget: 8, min_gap: 0s, max_gap: 50ms, deadline: 100ms }
+  expect planner.plan("export", limits).last() == limits.deadline
+
+  planner.record("export", seen)
+  shares =
+    List.filled_by(100, ms => planner.share_done_by("export", ms * 1ms) else panic("it's known"))
+  expect shares[0] == 0.0 and shares.is_sorted() and shares[99] <= 1.0
+}
