@@ -54,11 +54,27 @@ A plan of 10 checks takes about 0.2 ms, and one of 100,000 about a second. The p
 ## What's proved
 - A plan's checks strictly increase, keep the minimum and maximum gaps, end on the deadline, and are no more than the budget.
 - A plan is refused exactly when no plan at all meets the limits.
+- No call into the package panics or loops forever, whatever it has learned or read back. So limits that can be met always get a plan, if it fits in memory.
 - Once a plan is past all of a kind's experience, its gaps never get shorter.
+- A Job starts with the checks that `plan` returns. If you report each on time, you're asked for just those.
+- A report spends one check. It drops the next planned check and any others that were due, and keeps the rest and the job's kind. A refused report changes nothing.
 - However early or late you report, a Job keeps its next check within the gaps of the latest one, and asks for none once the budget is spent.
-- A finished job is recorded as a span, from its last "running" to its first "done", and never as a moment. Each bin gains the fraction of the span that it covers, to within a billionth of a job. A job that was never seen done adds nothing to the finished ones, and no job changes another kind's histogram.
+- However late your checks are, a job that ends by the deadline is seen done, and its true duration is inside the span that's recorded.
+- A finished job is recorded as a span, from its last "running" to its first "done", and never as a moment. Each bin gains the fraction of the span that it covers, to within a billionth of a job. A new bin's width is 1 ms or a 64th of its start, whichever is more, and no bin is wider than that. A job that was never seen done adds nothing to the finished ones.
+- Learning or forgetting one kind changes no other kind, and never the planner's `memory`.
+
+### Where the proofs stop
+- They assume that memory doesn't run out. A maximum gap that forces 172,800 checks takes about 300 MB to plan, so one that forces many millions can end the program.
+- Gaps that never get shorter may all be equal, as they are when a limit or a large budget leaves no choice. That rule is about the plan: a late check lengthens one real gap and shortens the next.
+- That a job is seen done assumes that each check is answered truthfully, that none is early, and that the deadline is under 18,000 years.
+- Nothing stops you from finishing or recording the same job twice, and it then counts twice.
+
+## What's checked at run time
+- Saved data is checked as it's read. It's refused if its bins are too wide or don't join up, a span is empty, or a job's planned checks are out of order or over its budget.
+- `Planner(memory)` panics in your own code unless `memory` is from 1 to 1,000,000.
 
 ## What's only tested
-- That the checks are well placed. The search is compared with a textbook table, and whole plans with a fixed interval and with a search of a fine grid, whose lateness they must be within 10% of.
-- That the search always finds a way to the deadline. If it didn't, it would panic, and not return a bad plan.
-- That the gaps really grow beyond experience, the forecast, following jobs that change speed, and saving. Saved data is checked as it's read.
+- That the checks are well placed. On generated jobs and budgets of up to 13, a plan's lateness must be within 10% of a textbook table's, under a forecast and scoring that share no code with the package. It must also be within 10%, plus a bin's width, of a plan that knew the jobs' exact durations. The search alone is compared with such a table, and whole plans with a fixed interval and a fine grid.
+- That the gaps really grow beyond experience. With loose limits each must be longer than the one before, and otherwise they must double as the wait grows fivefold, unless they're near the minimum or maximum gap.
+- The forecast, and `share_done_by`, which must be within 0.001 of a model that has no histogram.
+- Following jobs that change speed, the reason that's given for a refusal, and that saved data reads back the same.
