@@ -78,6 +78,11 @@ fn cheapest_route(stops: [Stop], bounds: Bounds, price: F64) -> List<Micros> {
 
   prove stops.size >= 2 and stops[0].at == 0 and stops[stops.size - 1].at == bounds.deadline
 
+  // The stops are in order, so the latest one that's been reached is also the nearest.
+  prove every j in 0..stops.size {
+    every i in 0..j { stops[i].at < stops[j].at }
+  }
+
   var costs = List<F64?>.filled(stops.size, none), previous = List<Size?>.filled(stops.size, none)
   costs[0] = 0.0
 
@@ -87,6 +92,15 @@ fn cheapest_route(stops: [Stop], bounds: Bounds, price: F64) -> List<Micros> {
     invariant are_links(previous, stops, bounds) and misses_no_link(previous, stops, bounds, index)
     invariant every i in 0..stops.size { (costs[i] is not none) == is_reached(previous, i) }
     invariant are_replaced_in_time(departures.items(), bounds)
+
+    // Nothing ahead has been reached yet.
+    invariant every i in index..stops.size { previous[i] is none }
+
+    // Each stop that's been offered is at least the minimum gap behind.
+    invariant offered == 0 or stops[index - 1].at - stops[offered - 1].at >= bounds.min_gap
+
+    // The last departure is the latest of those stops to have been reached.
+    invariant offered <= index and are_departures(departures.items(), previous, stops, offered)
 
     while offered < index and stop.at - stops[offered].at >= bounds.min_gap {
       invariant 0 <= offered <= index
@@ -110,6 +124,9 @@ fn cheapest_route(stops: [Stop], bounds: Bounds, price: F64) -> List<Micros> {
     }
 
     best = departures.first() else continue
+
+    // If the best departure is out of range, then it's the last one, and so every stop is.
+    prove stop.at - stops[best.index].at <= bounds.max_gap or departures.size == 1
     if bounds.min_gap <= stop.at - stops[best.index].at <= bounds.max_gap {
       costs[index] = best.cost_to(stop.at) + price
       previous[index] = best.index
