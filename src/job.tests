@@ -34,6 +34,19 @@ test "an early check isn't repeated, and the maximum gap still holds" {
   expect job.next_check() == 59s
 }
 
+test "answers that arrive out of order don't cost a job its last check" {
+  var job = export_job()
+  for at in [10s, 30s, 15s] { job.report(at, :running) }
+  expect job.checks_made == 3 and job.next_check() == 60s
+}
+
+test "an extra check takes no planned one's place while the budget has room for both" {
+  var job = export_job()
+  job.report(31s, :running)
+  job.report(40s, :running)
+  expect job.checks_made == 2 and job.next_check() == 60s
+}
+
 test "a check with no answer is spent, and isn't taken as running" {
   var job = export_job()
   job.report(10s, :running)
