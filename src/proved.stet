@@ -2,7 +2,7 @@
 
 must terminate
 
-import ../pollplan { Job, Limits, Planner }
+import ../pollplan { Job, Limits, Planner, Status }
 
 // A caller who's always on time is asked for exactly the plan's checks, while the job runs.
 pub fn checks_asked_for(planner: Planner, kind: Str, limits: Limits) -> List<Duration> {
@@ -62,6 +62,48 @@ pub fn polled(
   }
 
   job
+}
+
+// A check at any time at all. It has no status if it wasn't answered.
+pub data Report { at: Duration, status: Status? }
+
+// Whatever is reported, in whatever order, a job is only given up on once it has been checked at or
+// after its deadline, or its budget is spent.
+pub fn reported(planner: Planner, kind: Str, limits: Limits, reports: [Report]) -> Job {
+  proved require limits.are_possible(), limits.deadline.micros() <= 1 << 59
+  claim succeeds
+    and if result.next_check() is none and not result.is_done() {
+      result.checked_at >= limits.deadline.micros() or result.checks_made >= limits.budget
+    }
+
+  var job = planner.start(kind, limits)
+  for report in reports {
+    invariant has_gaps_of(job, limits) and job.budget == limits.budget
+    invariant if job.checked_at < limits.deadline.micros() and job.checks_made < limits.budget {
+      job.planned.last() == limits.deadline.micros()
+    }
+
+    make(edit job, report) catch _ { continue }
+  }
+
+  job
+}
+
+// Two reports leave a job the same, whichever of them arrives first.
+pub fn is_order_ignored(job: Job, first: Report, second: Report) -> Bool {
+  claim if succeeds { result }
+
+  var forward = job, backward = job
+  make(edit forward, first)
+  make(edit forward, second)
+  make(edit backward, second)
+  make(edit backward, first)
+  forward == backward
+}
+
+fn make(edit job: Job, report: Report) {
+  status = report.status else return job.report_no_answer(report.at)
+  job.report(report.at, status)
 }
 
 spec fn has_gaps_of(job: Job, limits: Limits) -> Bool {

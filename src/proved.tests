@@ -6,3 +6,18 @@ test "a job that ends on the deadline is seen done after a check that's just sho
   job = polled(Planner(), "export", usual, 1m, [0s, 19s])
   expect (job.evidence.last_running(), job.evidence.first_done()) == (59s, some(69s))
 }
+
+test "a job with checks to spare is kept until its deadline, whatever is reported" (
+  seconds: List<(i8, Status?)>,
+) {
+  reports = seconds.map(((at, status)) => Report { at: Int(at) * 1s, status })
+  job = reported(Planner(), "export", Limits { ..usual, budget: 10 }, reports)
+  is_over = job.is_done() or job.checks_made >= 10 or reports.any(report => report.at >= 1m)
+  expect is_over or job.next_check() is not none
+}
+
+expect is_order_ignored(
+  Planner().start("export", usual),
+  Report { at: 20s, status: :running },
+  Report { at: 40s, status: none },
+)
