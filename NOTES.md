@@ -15,6 +15,7 @@
 5. A job that I gave up on is never recorded as finished.
 6. Once a job has outlasted all experience, the gaps between my checks never get shorter.
 7. My checks go where they shorten the expected wait the most.
+8. My job isn't given up on before its deadline while its budget has a check left.
 
 ## Other rules
 - A minimum gap of zero or less means no minimum, and checks are then at least a microsecond apart.
@@ -23,6 +24,6 @@
 - A job is taken to be running at its start, so "done" at time zero is refused. So is "done" at the same time as "running".
 - Reports may come in any order. A refused one changes nothing, and spends no check.
 - A job that has counted 2^56 checks, as only edited saved data could say, refuses any more reports.
-- A late check drops the planned ones that it missed, and delays the next to keep the minimum gap, even past the deadline. An early check stands for the next planned one, so the last can then come before the deadline.
+- A late check drops the planned ones that it missed, and delays the next to keep the minimum gap, even past the deadline. An early or extra check takes the place of the next planned one only if the budget has no room for both. The last can then come before the deadline.
 - A job with no answered check teaches nothing, and doesn't fade the earlier ones.
 - Experience fades with each new job of the same kind, and not with time. Kinds are compared by their exact text.

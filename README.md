@@ -57,7 +57,8 @@ A plan of 10 checks takes about 0.2 ms, and one of 100,000 about a second. The p
 - No call into the package panics or loops forever, whatever it has learned or read back. So limits that can be met always get a plan, if it fits in memory.
 - Once a plan is past all of a kind's experience, its gaps never get shorter.
 - A Job starts with the checks that `plan` returns. If you report each on time, you're asked for just those.
-- A report spends one check. It drops the next planned check and any others that were due, and keeps the rest and the job's kind. A refused report changes nothing.
+- A report spends one check. It drops the planned checks that were due, or the next one if the budget has no room for it, and keeps the rest and the job's kind. A refused report changes nothing. Two accepted reports leave a Job the same in either order.
+- Whatever you report, a Job isn't given up on until it has been checked at or after its deadline, or its budget is spent.
 - However early or late you report, a Job keeps its next check within the gaps of the latest one, and asks for none once the budget is spent.
 - However late your checks are, a job that ends by the deadline is seen done, and its true duration is inside the span that's recorded.
 - A finished job is recorded as a span, from its last "running" to its first "done", and never as a moment. Each bin gains the fraction of the span that it covers, to within a billionth of a job. A new bin's width is 1 ms or a 64th of its start, whichever is more, and no bin is wider than that. A job that was never seen done adds nothing to the finished ones.
@@ -66,7 +67,7 @@ A plan of 10 checks takes about 0.2 ms, and one of 100,000 about a second. The p
 ### Where the proofs stop
 - They assume that memory doesn't run out. A maximum gap that forces 172,800 checks takes about 300 MB to plan, so one that forces many millions can end the program.
 - Gaps that never get shorter may all be equal, as they are when a limit or a large budget leaves no choice. That rule is about the plan: a late check lengthens one real gap and shortens the next.
-- That a job is seen done assumes that each check is answered truthfully, that none is early, and that the deadline is under 18,000 years.
+- That a job is seen done assumes that each check is answered truthfully, and that none is early. That rule, and the one on giving up, assume a deadline under 18,000 years.
 - Nothing stops you from finishing or recording the same job twice, and it then counts twice.
 
 ## What's checked at run time

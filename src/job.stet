@@ -105,30 +105,29 @@ pub fn Job.report_no_answer(edit self, elapsed: Duration) fails BadReport {
 // No job lives long enough to fill its count, but saved data can say that it has.
 fn Job.can_count_check(self) -> Bool { Size.of(@checks_made + 1) is not none }
 
-// Says that this is `before` with one more check made. It loses its next planned check, and any
-// others that were due by then, and keeps all the rest.
+// Says that this is `before` with one more check made. It loses only its earliest planned checks,
+// and only if they were due by then or the budget has no room for them.
 spec fn Job.counts_check(self, before: Job, at: Int) -> Bool {
-  later = before.planned[min(1, before.planned.size)..]
-  @planned == later.filter(due => due > at)
+  lost = before.planned.size - @planned.size
+  lost >= 0
+    and @planned == before.planned[lost..]
+    and (lost == 0 or before.planned[lost - 1] <= at or @checks_made + @planned.size >= @budget)
     and @checks_made == before.checks_made + 1
     and @checked_at == max(before.checked_at, at)
     and @kind == before.kind
     and (@budget, @min_gap, @max_gap) == (before.budget, before.min_gap, before.max_gap)
 }
 
-// A check stands for the next planned one, even if it's early, and for any others that are due.
+// A check stands for the planned ones that are due. If none is, it takes the place of the next only
+// when the budget has no room for both.
 fn Job.spend_check(edit self, at: Micros) {
   require @can_count_check()
   claim @counts_check(old self, at)
   claim @evidence == old @evidence
 
-  if not @planned.is_empty() {
-    overdue = @planned.partition_point(due => due <= at)
-    spec dropped = @planned[1..max(overdue, 1)]
-    proof filter_none(dropped, due => due > at)
-    @planned.remove_range(0, max(overdue, 1))
-  }
-
+  overdue = @planned.partition_point(due => due <= at)
+  @planned.remove_range(0, overdue)
   @checks_made += 1
   @checked_at = max(@checked_at, at)
+  if not @planned.is_empty() and @checks_made + @planned.size > @budget { _ = @planned.remove(0) }
 }

@@ -98,7 +98,23 @@ pub fn is_order_ignored(job: Job, first: Report, second: Report) -> Bool {
   make(edit forward, second)
   make(edit backward, second)
   make(edit backward, first)
+  prove forward.checked_at == backward.checked_at and forward.checks_made == backward.checks_made
+  prove keeps_all_it_can(forward, job)
+  prove keeps_all_it_can(backward, job)
+  prove forward.planned.size == backward.planned.size
+  prove forward.planned == backward.planned
+  prove forward.evidence == backward.evidence
   forward == backward
+}
+
+// Says that a job has all the checks that it had before, but for those that are past or over
+// budget.
+spec fn keeps_all_it_can(job: Job, before: Job) -> Bool {
+  lost = before.planned.size - job.planned.size
+  is_full = job.checks_made + job.planned.size >= job.budget
+  lost >= 0
+    and job.planned == before.planned[lost..]
+    and (lost == 0 or before.planned[lost - 1] <= job.checked_at or is_full)
 }
 
 fn make(edit job: Job, report: Report) {
