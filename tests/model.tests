@@ -114,3 +114,18 @@ test "the share that's done agrees with the model" (seed: u32) {
       and (share - model.share_done_by(at)).abs() < 1e-3
   }
 }
+
+// This doesn't ask how abandoned jobs are shared out, so the model can't hide a mistake in that.
+test "no job that was seen done counts for more than all of the jobs" (seed: u32) {
+  var rng = random.new(seed)
+  longest = rng.between(10_000, 10.pow(rng.between(5, 11)))
+  (planner, model) = taught(edit rng, longest)
+  corners = [0] + model.corners()
+  for i in 1..corners.size {
+    by_start = planner.share_done_by("export", corners[i - 1] * 1us) else panic("it's known")
+    by_end = planner.share_done_by("export", corners[i] * 1us) else panic("it's known")
+
+    // So a tenth of a job, whether it's faded or a part of a span, adds at most a tenth.
+    expect by_end - by_start <= model.finished_between(corners[i - 1], corners[i]) + 1e-6
+  }
+}
