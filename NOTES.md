@@ -25,5 +25,6 @@
 - Reports may come in any order. A refused one changes nothing, and spends no check.
 - A job that has counted 2^56 checks, as only edited saved data could say, refuses any more reports.
 - A late check drops the planned ones that it missed, and delays the next to keep the minimum gap, even past the deadline. An early or extra check takes the place of the next planned one only if the budget has no room for both. The last can then come before the deadline.
+- A job that was given up on is expected to be like those that were watched longer. But a job that has faded to a tenth, or a tenth of one's span, speaks for at most a tenth of all the jobs.
 - A job with no answered check teaches nothing, and doesn't fade the earlier ones.
 - Experience fades with each new job of the same kind, and not with time. Kinds are compared by their exact text.

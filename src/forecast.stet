@@ -27,7 +27,11 @@ pub fn learned(histogram: Histogram) -> Curve {
   var unaccounted = total_weight(histogram)
   for bin in histogram.bins {
     if unaccounted <= 0 { break }
-    running *= 1.0 - F64(bin.finished) / F64(unaccounted)
+
+    // It takes a whole job to speak for all the others. Otherwise a sliver of a span, or a job that
+    // has all but faded, would settle when every abandoned job finished.
+    witnesses = max(F64(unaccounted), (running * F64(one_job)).floor())
+    running *= 1.0 - F64(bin.finished) / witnesses
     unaccounted -= bin.finished + bin.abandoned
     points.push(Point { at: bin.end, running })
   }

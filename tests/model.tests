@@ -28,7 +28,8 @@ fn Model.finished_between(self, from: Int, to: Int) -> F64 {
 
 fn Model.job_count(self) -> F64 { @spans.sum(span => span.weight) }
 
-// Each abandoned job hands its weight on to the jobs that were still being watched after it.
+// Each abandoned job hands its weight on to the jobs that were still being watched after it, until
+// one of those stands for all the jobs.
 fn Model.share_done_by(self, at: Int) -> F64 {
   var done = 0.0, from = 0, watched = @job_count(), boost = 1.0
   for span in @spans.filter(span => span.done_at is none).sorted_by(span => span.running_at) {
@@ -37,7 +38,7 @@ fn Model.share_done_by(self, at: Int) -> F64 {
     done += boost * finished
     watched -= finished + span.weight
     if watched < 1e-9 { return done / @job_count() }
-    boost *= (watched + span.weight) / watched
+    boost = min(boost * (watched + span.weight) / watched, @job_count())
     from = span.running_at
   }
 
@@ -102,6 +103,12 @@ test "the model gives the answers that were worked out by hand" {
   model.record(Span { running_at: 40, done_at: 60 })
   sevenths = [10, 15, 35, 50, 60].map(at => (7.0 * model.share_done_by(at)).to_fixed(3))
   expect sevenths == ["0.000", "0.500", "1.000", "4.000", "7.000"]
+
+  // Only half a job has now been watched past 35, so only half of the jobs are taken to be like it.
+  model = Model { memory: 2 }
+  model.record(Span { running_at: 40, done_at: 60 })
+  model.record(Span { running_at: 35, done_at: none })
+  expect model.share_done_by(60).to_fixed(3) == "0.500"
 }
 
 test "the share that's done agrees with the model" (seed: u32) {
