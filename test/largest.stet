@@ -18,6 +18,20 @@ fn try_limits(planner: Planner, limits: Limits, at_least: Int) {
   if last != limits.deadline { panic("the last check isn't at the deadline") }
 }
 
+// The maximum gap alone needs 100,800 checks to reach this deadline.
+fn try_far_deadline() {
+  var planner = Planner(), evidence = Evidence()
+  evidence.report(4s, :running)
+  evidence.report(6s, :done)
+  planner.record("export", evidence)
+
+  limits = Limits { budget: Int.max_value(), min_gap: 1s, max_gap: 1m, deadline: 70 * 24h }
+  noticed = planner.plan("export", limits).first_where(due => due >= 5s) else panic("no check")
+  if noticed > 7s {
+    panic("a job of 5 seconds is noticed late, with checks to spare")
+  }
+}
+
 fn main() {
   var planner = Planner()
   for seconds in 1..=10_000 {
@@ -32,4 +46,5 @@ fn main() {
   try_limits(planner, unlimited, 100_000)
   try_limits(planner, Limits { ..unlimited, min_gap: 1s, max_gap: 1m }, 86_400)
   try_limits(planner, Limits { ..unlimited, max_gap: 500ms }, 172_800)
+  try_far_deadline()
 }
