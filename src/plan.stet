@@ -38,7 +38,16 @@ pub spec fn widens_after(checks: [Duration], micros: Int) -> Bool {
 fn plan_route(histogram: Histogram, allowed: Bounds) -> List<Micros> {
   claim is_route(result, allowed) and result.size <= allowed.most + 1
 
-  bounds = Bounds { ..allowed, most: min(allowed.most, max(allowed.fewest, most_optional_checks)) }
+  bounds = capped(allowed)
   curve = forecast(histogram, bounds)
   best_route(candidates(curve, bounds), curve, bounds)
+}
+
+fn capped(allowed: Bounds) -> Bounds {
+  claim result.most <= allowed.most and result == Bounds { ..allowed, most: result.most }
+
+  // However many checks the maximum gap forces, they take none from those that can be placed.
+  claim result.most == allowed.most or result.most - allowed.fewest >= 100_000
+
+  Bounds { ..allowed, most: min(allowed.most, max(allowed.fewest, most_optional_checks)) }
 }
