@@ -20,7 +20,7 @@
 ## Other rules
 - A minimum gap of zero or less means no minimum, and checks are then at least a microsecond apart.
 - Limits are refused if no run of allowed gaps ends exactly on the deadline, as with gaps of just 10 s and a deadline of 25 s.
-- A plan may leave some of its budget unspent where the gaps leave no useful room. It spends at most 100,000 checks, unless the maximum gap needs more.
+- A plan may leave some of its budget unspent where the gaps leave no useful room. It spends at most 100,000 checks more than the maximum gap needs.
 - A job is taken to be running at its start, so "done" at time zero is refused. So is "done" at the same time as "running".
 - Reports may come in any order. A refused one changes nothing, and spends no check.
 - A job that has counted 2^56 checks, as only edited saved data could say, refuses any more reports.

@@ -65,7 +65,7 @@ A plan of 10 checks takes about 0.2 ms, and one of 100,000 about a second. The p
 - Learning or forgetting one kind changes no other kind, and never the planner's `memory`.
 
 ### Where the proofs stop
-- They assume that memory doesn't run out. A maximum gap that forces 172,800 checks takes about 300 MB to plan, so one that forces many millions can end the program.
+- They assume that memory doesn't run out. A maximum gap of a minute and a deadline of a year force 525,600 checks, which take about 850 MB and 4 to 10 seconds to plan. Many millions can end the program.
 - Gaps that never get shorter may all be equal, as they are when a limit or a large budget leaves no choice. That rule is about the plan: a late check lengthens one real gap and shortens the next.
 - That a job is seen done assumes that each check is answered truthfully, and that none is early. That rule, and the one on giving up, assume a deadline under 18,000 years.
 - Nothing stops you from finishing or recording the same job twice, and it then counts twice.

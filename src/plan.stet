@@ -10,7 +10,7 @@ import ./route { is_route, widened }
 import ./search { best_route }
 
 // Planning takes time and memory for each check. So that a budget of Int.max_value() can mean "no
-// limit", a plan spends no more than this, unless the maximum gap needs more.
+// limit", a plan spends no more than this, beyond those that the maximum gap needs.
 const most_optional_checks = 100_000
 
 // Returns the times of the checks, counted from the job's start.
@@ -49,5 +49,5 @@ fn capped(allowed: Bounds) -> Bounds {
   // However many checks the maximum gap forces, they take none from those that can be placed.
   claim result.most == allowed.most or result.most - allowed.fewest >= 100_000
 
-  Bounds { ..allowed, most: min(allowed.most, max(allowed.fewest, most_optional_checks)) }
+  Bounds { ..allowed, most: min(allowed.most, allowed.fewest + most_optional_checks) }
 }
