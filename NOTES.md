@@ -1,11 +1,14 @@
 # Notes
 
 ## Open questions about the spec
-- **What ends a plan?** The spec gives a budget and two gaps, but a finite budget has to stop somewhere. Here the caller also gives a deadline, and the last check falls exactly on it. So whether a plan is impossible depends on the limits alone, and one slow job can never get later plans refused.
+- **What ends a plan?** The spec gives a budget and two gaps, but a finite budget has to stop somewhere. Here the caller also gives a deadline, and the last check falls exactly on it. So whether a plan is impossible depends on the limits alone, and one slow job can never get later plans refused. A new kind takes its timescale from the deadline, so with "forever" for both that and the maximum gap, its first check is years away.
 - **Do the widening intervals count against the budget?** Here they do, since "no plan exceeds its check budget". They are the end of the plan, and stop at the deadline.
 - **Do the gaps apply to the first check?** Here they do, measured from the job's start.
 - **Should the widening intervals hold when checks are late?** Here rule 6 holds for the planned times. A late check doesn't move the later ones, except to keep the minimum gap, so the real gap after it can be shorter than the one before. Otherwise one long pause would stretch every remaining gap.
 - **Should a plan that's too large for memory be refused?** Here it isn't, because of rule 3. A maximum gap that forces many millions of checks can run the program out of memory.
+- **Should an extra check be allowed to use up the one at the deadline?** Here it is, when it's the last of the budget, so a job can then be given up on early. The other choice is to go over the budget, which rule 2 forbids.
+- **Should a tiny budget spend checks on learning?** Here it doesn't. With 2 checks and a deadline of 30 minutes, jobs of 20 s end up noticed 111 s late, against 35 s with nothing learned.
+- **Should finishing a job twice be refused?** Here it counts twice. Refusing it would need an id for each job, kept in the planner.
 
 ## Rules that must always hold
 1. My checks come strictly one after another, never closer than my minimum gap or further apart than my maximum.

@@ -49,7 +49,7 @@ The last check is at the `deadline`. Save a Planner or a Job with `json.encode`,
 ## How it works
 A job's duration lies between its last "running" and its first "done", so it's spread evenly over that span in a histogram, whose bins are 1 ms or about 1.6% wide. A job that was never seen done counts only as having lasted at least that long. Dynamic programming then picks the checks with the least expected wait, allowing a small chance that the next job is unlike all the others. Beyond all experience, and for a new kind, the gaps widen as in exponential backoff.
 
-A plan of 10 checks takes about 0.2 ms, and one of 100,000 about a second. The planner never spends a check just to learn, so with a budget of three or four its picture stays coarse.
+A plan of 10 checks takes about 0.2 ms, and one of 100,000 about a second. The planner never spends a check just to learn, so with a budget of three or four its picture stays coarse. With a budget of two, it can notice quick jobs later than if it had learned nothing.
 
 ## What's proved
 - A plan's checks strictly increase, keep the minimum and maximum gaps, end on the deadline, and are no more than the budget.
@@ -67,6 +67,7 @@ A plan of 10 checks takes about 0.2 ms, and one of 100,000 about a second. The p
 ### Where the proofs stop
 - They assume that memory doesn't run out. A maximum gap of a minute and a deadline of a year force 525,600 checks, which take about 850 MB and 4 to 10 seconds to plan. Many millions can end the program.
 - Gaps that never get shorter may all be equal, as they are when a limit or a large budget leaves no choice. That rule is about the plan: a late check lengthens one real gap and shortens the next.
+- Experience includes jobs that were given up on, and those that have all but faded. With the default memory, one job that ran to the deadline stays in it for about 1,700 more, and until then the proof says nothing about widening.
 - That a job is seen done assumes that each check is answered truthfully, and that none is early. That rule, and the one on giving up, assume a deadline under 18,000 years.
 - Nothing stops you from finishing or recording the same job twice, and it then counts twice.
 
@@ -77,5 +78,7 @@ A plan of 10 checks takes about 0.2 ms, and one of 100,000 about a second. The p
 ## What's only tested
 - That the checks are well placed. On generated jobs and budgets of up to 13, a plan's lateness must be within 10% of a textbook table's, under a forecast and scoring that share no code with the package. It must also be within 10%, plus a bin's width, of a plan that knew the jobs' exact durations. The search alone is compared with such a table, and whole plans with a fixed interval and a fine grid.
 - That the gaps really grow beyond experience. With loose limits each must be longer than the one before, and otherwise they must double as the wait grows fivefold, unless they're near the minimum or maximum gap.
-- The forecast, and `share_done_by`, which must be within 0.001 of a model that has no histogram.
+- The forecast, and `share_done_by`. For spans that start and end on the edges of bins, it must be within 0.001 of a model that has no histogram. It blurs other spans by up to a bin, so a little of a job can count as done just before it was last seen running.
+- That a faded job, or part of one, can't make all the jobs that were given up on look done.
+- That a check moves no further than the gaps require, after one that was early or late.
 - Following jobs that change speed, the reason that's given for a refusal, and that saved data reads back the same.
