@@ -178,3 +178,12 @@ test "a slow job that has faded doesn't speak for the jobs given up on since" {
   limits = Limits { budget: 8, min_gap: 1s, max_gap: 4h, deadline: 4h }
   expect planner.plan("export", limits).count(at => 49m < at < 52m) <= 1
 }
+
+const forever = (1 << 60) * 1us
+const no_budget = Limits { budget: Int.max_value(), min_gap: 1s, max_gap: 1m, deadline: forever }
+
+test "a deadline that takes too many checks to reach is refused" {
+  limits = Limits { ..no_budget, deadline: each(forever, 365 * 24h, 200_000 * 1m + 1us) }
+  expect Planner().plan("export", limits) fails _
+  expect Planner().start("export", limits) fails _
+}
