@@ -41,7 +41,7 @@ pub fn Planner.new(memory: Memory = 100) -> Planner {
 // Returns when to check on the next job of this kind. The last check is at the deadline.
 pub fn Planner.plan(self, kind: Str, within: Limits) -> List<Duration> fails Impossible {
   claim fails == not within.are_possible()
-  claim if succeeds { within.are_met_by(result) }
+  claim if succeeds { within.are_met_by(result) and result.size <= 300_000 }
   claim if succeeds { planning.widens_after(result, @histogram(kind).experience()) }
 
   planning.plan(@histogram(kind), within)

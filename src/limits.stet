@@ -77,16 +77,17 @@ internal fn Limits.bounds(self) -> Bounds fails Impossible {
   Bounds { min_gap, max_gap, deadline, fewest, most: min(room, @budget) }
 }
 
-// The arithmetic behind a refusal. The lemma below shows that it turns no valid plan away.
+// The arithmetic behind a refusal. The lemma below shows that it turns away no valid plan of
+// 200,000 checks or fewer.
 pub spec fn Limits.are_possible(self) -> Bool {
   min_gap = max(@min_gap.micros(), 1)
   if @max_gap.micros() < min_gap or @deadline.micros() < min_gap { return false }
   fewest = @deadline.micros().ceil_div(@max_gap.micros())
-  fewest <= @budget and fewest * min_gap <= @deadline.micros()
+  fewest <= min(@budget, 200_000) and fewest * min_gap <= @deadline.micros()
 }
 
 pub proof fn limits_with_a_plan_are_possible(limits: Limits, checks: [Duration]) {
-  require limits.are_met_by(checks)
+  require limits.are_met_by(checks), checks.size <= 200_000
   claim limits.are_possible()
 
   gaps_add_up(limits, checks, checks.size)

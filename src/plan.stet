@@ -20,6 +20,8 @@ pub fn plan(histogram: Histogram, limits: Limits) -> List<Duration> fails Imposs
     limits.are_met_by(result) and widens_after(result, histogram.experience())
   }
 
+  claim if succeeds { result.size <= 300_000 }
+
   // The forecast already makes the best gaps grow beyond all experience. But the search has only so
   // many candidates, and its gaps can wobble.
   bounds = limits.bounds()
@@ -37,6 +39,7 @@ pub spec fn widens_after(checks: [Duration], micros: Int) -> Bool {
 
 fn plan_route(histogram: Histogram, allowed: Bounds) -> List<Micros> {
   claim is_route(result, allowed) and result.size <= allowed.most + 1
+  claim result.size <= allowed.fewest + 100_000 + 1
 
   bounds = capped(allowed)
   curve = forecast(histogram, bounds)
