@@ -34,7 +34,7 @@ examples/wait.stet is the same loop with a real clock, and is the one to copy. e
 | Call | What it does |
 |-|-|
 | `Planner(memory = 100)` | Makes a planner that reflects roughly the last `memory` jobs of each kind. |
-| `planner.start(kind, limits)` | Plans a job's checks, and returns a Job. Fails with `Impossible` if no plan meets the limits. |
+| `planner.start(kind, limits)` | Plans a job's checks, and returns a Job. Fails with `Impossible` if no plan of 200,000 checks or fewer meets the limits. |
 | `job.next_check()` | Says when to check, or none if the job is done or out of checks. |
 | `job.report(elapsed, status)` | Takes `:running` or `:done`. Fails with `BadReport` if that contradicts an earlier report. |
 | `job.report_no_answer(elapsed)` | Spends a check that got no status, and learns nothing from it. |
@@ -46,15 +46,20 @@ examples/wait.stet is the same loop with a real clock, and is the one to copy. e
 
 The last check is at the `deadline`. Save a Planner or a Job with `json.encode`, and read it back with `json.decode`.
 
+## Distant deadlines
+The deadline can be at most 200,000 maximum gaps away, which is nearly 139 days for a gap of a minute. Beyond that, `plan` and `start` fail at once with `:deadline_too_far(furthest)`. Bring the deadline in to `furthest`, or raise the maximum gap.
+
+A plan may spend 100,000 checks more than the maximum gap needs, so the largest has 300,000. Over a range of gaps and kinds of job, that took up to about 10 seconds and 430 MB to make.
+
 ## How it works
 A job's duration lies between its last "running" and its first "done", so it's spread evenly over that span in a histogram, whose bins are 1 ms or about 1.6% wide. A job that was never seen done counts only as having lasted at least that long. Dynamic programming then picks the checks with the least expected wait, allowing a small chance that the next job is unlike all the others. Beyond all experience, and for a new kind, the gaps widen as in exponential backoff.
 
 A plan of 10 checks takes about 0.2 ms, and one of 100,000 about a second. The planner never spends a check just to learn, so with a budget of three or four its picture stays coarse. With a budget of two, it can notice quick jobs later than if it had learned nothing.
 
 ## What's proved
-- A plan's checks strictly increase, keep the minimum and maximum gaps, end on the deadline, and are no more than the budget.
-- A plan is refused exactly when no plan at all meets the limits.
-- No call into the package panics or loops forever, whatever it has learned or read back. So limits that can be met always get a plan, if it fits in memory.
+- A plan's checks strictly increase, keep the minimum and maximum gaps, end on the deadline, and are no more than the budget or 300,000.
+- A plan is refused only if no plan of 200,000 checks or fewer meets the limits, and always if the deadline is more than 200,000 maximum gaps away. The `furthest` deadline in a refusal is just that far, and is accepted with the same budget and gaps.
+- No call into the package panics or loops forever, whatever it has learned or read back. So any limits get a plan or a refusal.
 - Once a plan is past all of a kind's experience, its gaps never get shorter.
 - A Job starts with the checks that `plan` returns. If you report each on time, you're asked for just those.
 - A report spends one check. It drops the planned checks that were due, or the next one if the budget has no room for it, and keeps the rest and the job's kind. A refused report changes nothing. Two accepted reports leave a Job the same in either order.
@@ -65,7 +70,7 @@ A plan of 10 checks takes about 0.2 ms, and one of 100,000 about a second. The p
 - Learning or forgetting one kind changes no other kind, and never the planner's `memory`.
 
 ### Where the proofs stop
-- They assume that memory doesn't run out. A maximum gap of a minute and a deadline of a year force 525,600 checks, which take about 850 MB and 4 to 10 seconds to plan. Many millions can end the program.
+- They assume that memory doesn't run out. A plan's size is proved, but the time and memory that it takes to make are only measured.
 - Gaps that never get shorter may all be equal, as they are when a limit or a large budget leaves no choice. That rule is about the plan: a late check lengthens one real gap and shortens the next.
 - Experience includes jobs that were given up on, and those that have all but faded. With the default memory, one job that ran to the deadline stays in it for about 1,700 more, and until then the proof says nothing about widening.
 - That a job is seen done assumes that each check is answered truthfully, and that none is early. That rule, and the one on giving up, assume a deadline under 18,000 years.
@@ -81,4 +86,4 @@ A plan of 10 checks takes about 0.2 ms, and one of 100,000 about a second. The p
 - The forecast, and `share_done_by`. For spans that start and end on the edges of bins, it must be within 0.001 of a model that has no histogram. It blurs other spans by up to a bin, so a little of a job can count as done just before it was last seen running.
 - That a faded job, or part of one, can't make all the jobs that were given up on look done.
 - That a check moves no further than the gaps require, after one that was early or late.
-- Following jobs that change speed, the reason that's given for a refusal, and that saved data reads back the same.
+- Following jobs that change speed, the reason that's given for a refusal, and that saved data reads back the same. A saved job of over 300,000 checks still opens.

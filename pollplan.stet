@@ -38,7 +38,8 @@ pub fn Planner.new(memory: Memory = 100) -> Planner {
   Planner { memory, histograms: Map() }
 }
 
-// Returns when to check on the next job of this kind. The last check is at the deadline.
+// Returns when to check on the next job of this kind. The last check is at the deadline, which
+// can be at most 200,000 maximum gaps away.
 pub fn Planner.plan(self, kind: Str, within: Limits) -> List<Duration> fails Impossible {
   claim fails == not within.are_possible()
   claim if succeeds { within.are_met_by(result) and result.size <= 300_000 }

@@ -184,6 +184,6 @@ const no_budget = Limits { budget: Int.max_value(), min_gap: 1s, max_gap: 1m, de
 
 test "a deadline that takes too many checks to reach is refused" {
   limits = Limits { ..no_budget, deadline: each(forever, 365 * 24h, 200_000 * 1m + 1us) }
-  expect Planner().plan("export", limits) fails _
-  expect Planner().start("export", limits) fails _
+  expect Planner().plan("export", limits) fails :deadline_too_far(200_000m)
+  expect Planner().start("export", limits) fails :deadline_too_far(200_000m)
 }

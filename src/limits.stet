@@ -12,12 +12,16 @@ pub data Limits {
   deadline: Duration,  // When to make the last check, counted from the job's start.
 }
 
-// Why no plan can meet some limits.
+// Planning takes time and memory for each check, so the maximum gap may force no more than this.
+const most_forced_checks = 200_000
+
+// Why no plan can meet some limits, or none that's small enough to make.
 pub type Impossible =
   | no_gap_allowed
   | deadline_too_soon
   | deadline_between_checks
   | budget_too_small(needed: Int)
+  | deadline_too_far(furthest: Duration)  // The furthest deadline that the maximum gap allows.
 
 pub Impossible is Shown {
   fn text(self) -> Text {
@@ -26,6 +30,8 @@ pub Impossible is Shown {
       :deadline_too_soon => "the deadline must be positive, and at least the minimum gap"
       :deadline_between_checks => "no run of allowed gaps ends on the deadline"
       :budget_too_small(needed) => "it takes a budget of at least {needed} to reach the deadline"
+      :deadline_too_far(furthest) =>
+        "the deadline is too far away: bring it in to {furthest}, or raise the maximum gap"
     }
   }
 }
@@ -63,6 +69,12 @@ internal fn Limits.bounds(self) -> Bounds fails Impossible {
       and result.most <= @budget
   }
 
+  // A caller who takes the deadline that's offered gets a plan.
+  claim if fails :deadline_too_far(furthest) {
+    furthest.micros() == 200_000 * @max_gap.micros()
+      and Limits { ..self, deadline: furthest }.are_possible()
+  }
+
   // Checks strictly increase, so there's a smallest gap even if the caller wants none.
   min_gap = max(@min_gap.micros(), 1)
   max_gap = @max_gap.micros()
@@ -74,6 +86,7 @@ internal fn Limits.bounds(self) -> Bounds fails Impossible {
   room = deadline / min_gap
   if fewest > room { fail :deadline_between_checks }
   if fewest > @budget { fail :budget_too_small(fewest) }
+  if fewest > most_forced_checks { fail :deadline_too_far(@max_gap * most_forced_checks) }
   Bounds { min_gap, max_gap, deadline, fewest, most: min(room, @budget) }
 }
 

@@ -19,6 +19,17 @@ test "a refusal says what's wrong" {
 
 expect "{Impossible.budget_too_small(6)}" == "it takes a budget of at least 6 to reach the deadline"
 
+expect "{Impossible.deadline_too_far(200_000s)}"
+  == "the deadline is too far away: bring it in to 200000s, or raise the maximum gap"
+
+test "a far deadline is the reason only if nothing else is wrong" {
+  far = 200_000 * 1m + 1us
+  expect limits(each(200_001, Int.max_value()), 1s, 1m, far).bounds() fails :deadline_too_far(_)
+  expect limits(each(1000, 200_000), 1s, 1m, far).bounds() fails :budget_too_small(200_001)
+  expect limits(Int.max_value(), 10s, 10s, 2_000_005s).bounds() fails :deadline_between_checks
+  expect limits(Int.max_value(), 2m, 1m, far).bounds() fails :no_gap_allowed
+}
+
 // Tries every run of gaps.
 fn can_reach(left: Int, checks: Int, min_gap: Int, max_gap: Int) -> Bool {
   if checks <= 0 { return false }
