@@ -1,0 +1,34 @@
+// A distant deadline says that the caller is patient, and not that the job is slow.
+
+import pollplan { Evidence, Limits, Planner }
+
+const forever = (1 << 60) * 1us
+const patient = Limits { budget: 12, min_gap: 1s, max_gap: forever, deadline: forever }
+
+test "with forever to wait, a new kind is first checked within an hour, and the gaps widen" {
+  checks = Planner().plan("export", patient)
+  times = [0s] + checks
+  expect checks[0] <= 1h and checks.last() == forever
+  expect List.filled_by(checks.size, i => times[i + 1] - times[i]).is_sorted()
+}
+
+test "with forever to wait and no budget, a new kind is first checked within 10 seconds" {
+  expect Planner().plan("export", Limits { ..patient, budget: Int.max_value() })[0] <= 10s
+}
+
+test "with a year to wait, a new kind is first checked within 20 minutes" {
+  expect Planner().plan("export", Limits { ..patient, deadline: 365 * 24h })[0] <= 20m
+}
+
+test "a deadline of 7 days still suggests how slow a new kind is" {
+  checks = Planner().plan("export", Limits { ..patient, deadline: 7 * 24h })
+  expect checks[..3].map(at => at.seconds()) == [476, 1324, 2831]
+}
+
+test "a kind with any experience takes its timescale from that, even if it's over 7 days" {
+  var planner = Planner(), seen = Evidence()
+  seen.report(365 * 8h, :running)
+  planner.record("export", seen)
+  checks = planner.plan("export", Limits { ..patient, deadline: 365 * 24h })
+  expect checks[..3].map(at => at.seconds()) == [1_709_600, 3_711_620, 6_002_033]
+}
