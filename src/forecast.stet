@@ -79,3 +79,10 @@ fn typical_duration(known: Curve, bounds: Bounds) -> Edge {
   known.points.first_where(point => point.running <= 0.5)?.at
     else known.points[known.points.size - 1].at
 }
+
+// A far deadline says that the caller is patient, and not that the job is slow.
+pub proof fn patience_suggests_no_slower_a_job(known: Curve, far: Bounds, week: Bounds) {
+  require far.min_gap == week.min_gap, far.deadline > week.deadline
+  require week.deadline == (7 * 24h).micros()
+  claim typical_duration(known, far) == typical_duration(known, week)
+}

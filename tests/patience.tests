@@ -1,6 +1,7 @@
 // A distant deadline says that the caller is patient, and not that the job is slow.
 
 import pollplan { Evidence, Limits, Planner }
+import random
 
 const forever = (1 << 60) * 1us
 const patient = Limits { budget: 12, min_gap: 1s, max_gap: forever, deadline: forever }
@@ -31,4 +32,28 @@ test "a kind with any experience takes its timescale from that, even if it's ove
   planner.record("export", seen)
   checks = planner.plan("export", Limits { ..patient, deadline: 365 * 24h })
   expect checks[..3].map(at => at.seconds()) == [1_709_600, 3_711_620, 6_002_033]
+}
+
+fn first_check_of_a_week(budget: Int, min_gap: Duration) -> Duration {
+  Planner().plan("export", Limits { ..patient, budget, min_gap, deadline: 7 * 24h })[0]
+}
+
+test "a new kind's first 7 days start as if they were all, given the checks that fall in them" (
+  seed: u32,
+) {
+  var rng = random.new(seed)
+  limits = Limits {
+    ..patient,
+    budget: rng.between(5, 200),
+    min_gap: rng.between(0, 10.pow(rng.between(1, 6))) * 1ms,
+    deadline: 7 * 24h + rng.between(1, 1 << rng.between(30, 60)) * 1us,
+  }
+
+  checks = Planner().plan("export", limits)
+  early = checks.count(at => at <= 7 * 24h)
+  expect early >= 1
+
+  // The seventh day ends between two checks, and the search is only good to a part of a gap.
+  expect checks[0] <= first_check_of_a_week(early, limits.min_gap) * 11 / 10
+  expect checks[0] >= first_check_of_a_week(early + 1, limits.min_gap) * 9 / 10
 }
