@@ -1,7 +1,7 @@
 # Notes
 
 ## Open questions about the spec
-- **What ends a plan?** The spec gives a budget and two gaps, but a finite budget has to stop somewhere. Here the caller also gives a deadline, and the last check falls exactly on it. So whether a plan is impossible depends on the limits alone, and one slow job can never get later plans refused. A new kind takes its timescale from the deadline, so with "forever" for both that and the maximum gap, its first check is years away.
+- **What ends a plan?** The spec gives a budget and two gaps, but a finite budget has to stop somewhere. Here the caller also gives a deadline, and the last check falls exactly on it. So whether a plan is impossible depends on the limits alone, and one slow job can never get later plans refused.
 - **Do the widening intervals count against the budget?** Here they do, since "no plan exceeds its check budget". They are the end of the plan, and stop at the deadline.
 - **Do the gaps apply to the first check?** Here they do, measured from the job's start.
 - **Should the widening intervals hold when checks are late?** Here rule 6 holds for the planned times. A late check doesn't move the later ones, except to keep the minimum gap, so the real gap after it can be shorter than the one before. Otherwise one long pause would stretch every remaining gap.

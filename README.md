@@ -47,6 +47,8 @@ examples/wait.stet is the same loop with a real clock, and is the one to copy. e
 The last check is at the `deadline`. Save a Planner or a Job with `json.encode`, and read it back with `json.decode`.
 
 ## Distant deadlines
+With nothing learned about a kind, the limits are the only hint of how long it takes. A deadline more than 7 days away suggests no slower a job than a deadline of 7 days does, and the last check is still on the real deadline. A distant deadline still uses up checks, so a realistic one serves better. With 12 checks and no limit on the gaps, a new kind's first check is after 8 minutes for a deadline of 7 days, 15 for a year, and 49 for the longest Duration.
+
 The deadline can be at most 200,000 maximum gaps away, which is nearly 139 days for a gap of a minute. Beyond that, `plan` and `start` fail at once with `:deadline_too_far(furthest)`. Bring the deadline in to `furthest`, or raise the maximum gap.
 
 A plan may spend 100,000 checks more than the maximum gap needs, so the largest has 300,000. Over a range of gaps and kinds of job, that took up to about 10 seconds and 430 MB to make.
@@ -61,6 +63,7 @@ A plan of 10 checks takes about 0.2 ms, and one of 100,000 about a second. The p
 - A plan is refused only if no plan of 200,000 checks or fewer meets the limits, and always if the deadline is more than 200,000 maximum gaps away. The `furthest` deadline in a refusal is just that far, and is accepted with the same budget and gaps.
 - No call into the package panics or loops forever, whatever it has learned or read back. So any limits get a plan or a refusal.
 - Once a plan is past all of a kind's experience, its gaps never get shorter.
+- The timescale that's guessed for a new kind is the same for any deadline from 7 days on. That its checks follow from that guess is only tested.
 - A Job starts with the checks that `plan` returns. If you report each on time, you're asked for just those.
 - A report spends one check. It drops the planned checks that were due, or the next one if the budget has no room for it, and keeps the rest and the job's kind. A refused report changes nothing. Two accepted reports leave a Job the same in either order.
 - Whatever you report, a Job isn't given up on until it has been checked at or after its deadline, or its budget is spent.

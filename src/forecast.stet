@@ -72,10 +72,16 @@ fn total_weight(histogram: Histogram) -> i128 {
   total
 }
 
+const furthest_hint = 7 * 24h
+
 // The median, or as far toward it as jobs have been watched. With no experience, the limits are the
-// only hint of what timescale the caller has in mind.
+// only hint of what timescale the caller has in mind, and a deadline counts only up to
+// `furthest_hint`.
 fn typical_duration(known: Curve, bounds: Bounds) -> Edge {
-  if known.points.size == 1 { return max(bounds.min_gap, bounds.deadline / 1000) }
+  if known.points.size == 1 {
+    return max(bounds.min_gap, min(bounds.deadline, furthest_hint.micros()) / 1000)
+  }
+
   known.points.first_where(point => point.running <= 0.5)?.at
     else known.points[known.points.size - 1].at
 }
