@@ -59,11 +59,11 @@ A job's duration lies between its last "running" and its first "done", so it's s
 A plan of 10 checks takes about 0.2 ms, and one of 100,000 about a second. The planner never spends a check just to learn, so with a budget of three or four its picture stays coarse. With a budget of two, it can notice quick jobs later than if it had learned nothing.
 
 ## What's proved
-- A plan's checks strictly increase, keep the minimum and maximum gaps, end on the deadline, and are no more than the budget or 300,000.
+- A plan's checks strictly increase, keep the minimum and maximum gaps, end on the deadline, and are no more than the budget. No plan has more than 300,000.
 - A plan is refused only if no plan of 200,000 checks or fewer meets the limits, and always if the deadline is more than 200,000 maximum gaps away. The `furthest` deadline in a refusal is just that far, and is accepted with the same budget and gaps.
 - No call into the package panics or loops forever, whatever it has learned or read back. So any limits get a plan or a refusal.
 - Once a plan is past all of a kind's experience, its gaps never get shorter.
-- The timescale that's guessed for a new kind is the same for any deadline from 7 days on. That its checks follow from that guess is only tested.
+- For a given minimum gap, the timescale that's guessed for a new kind is the same for any deadline from 7 days on. That its checks follow from that guess is only tested.
 - A Job starts with the checks that `plan` returns. If you report each on time, you're asked for just those.
 - A report spends one check. It drops the planned checks that were due, or the next one if the budget has no room for it, and keeps the rest and the job's kind. A refused report changes nothing. Two accepted reports leave a Job the same in either order.
 - Whatever you report, a Job isn't given up on until it has been checked at or after its deadline, or its budget is spent.

@@ -42,6 +42,7 @@ pub fn Planner.new(memory: Memory = 100) -> Planner {
 // can be at most 200,000 maximum gaps away.
 pub fn Planner.plan(self, kind: Str, within: Limits) -> List<Duration> fails Impossible {
   claim fails == not within.are_possible()
+  claim if fails :deadline_too_far(furthest) { within.reach_just_to(furthest) }
   claim if succeeds { within.are_met_by(result) and result.size <= 300_000 }
   claim if succeeds { planning.widens_after(result, @histogram(kind).experience()) }
 
@@ -52,6 +53,7 @@ pub fn Planner.plan(self, kind: Str, within: Limits) -> List<Duration> fails Imp
 // afterward.
 pub fn Planner.start(self, kind: Str, within: Limits) -> Job fails Impossible {
   claim fails == not within.are_possible()
+  claim if fails :deadline_too_far(furthest) { within.reach_just_to(furthest) }
   claim if succeeds { result.is_new(kind, within, @plan(kind, within)) }
 
   jobs.start(kind, within, @plan(kind, within))

@@ -69,11 +69,7 @@ internal fn Limits.bounds(self) -> Bounds fails Impossible {
       and result.most <= @budget
   }
 
-  // A caller who takes the deadline that's offered gets a plan.
-  claim if fails :deadline_too_far(furthest) {
-    furthest.micros() == 200_000 * @max_gap.micros()
-      and Limits { ..self, deadline: furthest }.are_possible()
-  }
+  claim if fails :deadline_too_far(furthest) { @reach_just_to(furthest) }
 
   // Checks strictly increase, so there's a smallest gap even if the caller wants none.
   min_gap = max(@min_gap.micros(), 1)
@@ -97,6 +93,12 @@ pub spec fn Limits.are_possible(self) -> Bool {
   if @max_gap.micros() < min_gap or @deadline.micros() < min_gap { return false }
   fewest = @deadline.micros().ceil_div(@max_gap.micros())
   fewest <= min(@budget, 200_000) and fewest * min_gap <= @deadline.micros()
+}
+
+// Says that a deadline is 200,000 maximum gaps away, and that a caller who takes it gets a plan.
+pub spec fn Limits.reach_just_to(self, furthest: Duration) -> Bool {
+  furthest.micros() == 200_000 * @max_gap.micros()
+    and Limits { ..self, deadline: furthest }.are_possible()
 }
 
 pub proof fn limits_with_a_plan_are_possible(limits: Limits, checks: [Duration]) {

@@ -16,11 +16,11 @@ const most_optional_checks = 100_000
 // Returns the times of the checks, counted from the job's start.
 pub fn plan(histogram: Histogram, limits: Limits) -> List<Duration> fails Impossible {
   claim fails == not limits.are_possible()
+  claim if fails :deadline_too_far(furthest) { limits.reach_just_to(furthest) }
+  claim if succeeds { result.size <= 300_000 }
   claim if succeeds {
     limits.are_met_by(result) and widens_after(result, histogram.experience())
   }
-
-  claim if succeeds { result.size <= 300_000 }
 
   // The forecast already makes the best gaps grow beyond all experience. But the search has only so
   // many candidates, and its gaps can wobble.
