@@ -1,23 +1,28 @@
 # Notes
 
 ## Open questions about the spec
-None.
+- Should a replan be accepted if its limits allow no gap at all, but its deadline is now and its maximum gap has passed? One check, now, would then need no gap. It's refused with `no_gap_allowed`, since the ticket keeps today's reasons in today's order.
 
 ## Rules that must always hold
-1. My checks come strictly one after another, never closer than my minimum gap or further apart than my maximum.
-2. I'm never asked to make more checks than my budget.
-3. I'm refused only if no plan of 200,000 checks or fewer could meet my limits.
+1. My checks come strictly one after another, never closer than my minimum gap or further apart than my maximum. The one exception is that if the maximum gap has passed when I replan or take over a job, its check is due exactly then.
+2. I'm never asked to make more checks than my latest budget, which is for the job's whole life.
+3. Given a valid time, I'm refused only if no 200,000 further checks or fewer could meet my limits.
 4. A job is never recorded as having finished at the moment I noticed it. It counts evenly over the time since I last saw it running.
 5. A job that I gave up on is never recorded as finished.
 6. Once a job has outlasted all experience, the gaps between my planned checks never get shorter.
 7. My checks go where they shorten the expected wait the most.
 8. My job isn't given up on before its deadline while its budget has a check left.
 9. Whatever limits I give, I get a plan or a refusal, and no plan has more than 300,000 checks.
+10. However often I replan, I'm never asked for a check before the time that I gave.
+11. Replanning never changes what's known about my job, and a refusal changes nothing at all.
 
 ## Other rules
-- A deadline ends the plan, and the last check falls exactly on it. Whether limits are refused depends on them alone, so one slow job can never get later plans refused.
+- A deadline ends the plan, and the last check falls exactly on it. Whether limits are refused never depends on what's been learned, so one slow job can never get later plans refused.
 - The widening checks count against the budget.
-- The gaps apply to the first check too, measured from the job's start.
+- The gaps apply to the first check too, measured from the latest check, or the job's start if there's none.
+- The time that binds a job is that of its last accepted replan, even if an earlier one gave a later time. It still binds if an older check is reported afterward.
+- After a replan, rule 6 is about the gaps between the new checks. The wait for the first may be longer than the gap after it.
+- The time is checked before the limits. Their reasons come in this order: no gap allowed, deadline too soon, deadline between checks, budget too small, deadline too far.
 - A minimum gap of zero or less means no minimum, and checks are then at least a microsecond apart.
 - Limits are refused if no run of allowed gaps ends exactly on the deadline, as with gaps of just 10 s and a deadline of 25 s.
 - A deadline is refused as too far only if nothing else is wrong. So a budget that's too small is reported first, even if the one that it asks for is over 200,000.
