@@ -22,50 +22,54 @@ pub fn candidates(curve: Curve, bounds: Bounds) -> List<Micros> {
 
   // Runs of maximum gaps cross a quiet stretch with the fewest checks. One leads back from the
   // deadline, and the others start at various offsets, to suit a stretch between two busy ones.
-  for at in 0..bounds.deadline by bounds.max_gap { times.push(Micros(bounds.deadline - at)) }
+  for back in 0..bounds.deadline - bounds.start by bounds.max_gap {
+    times.push(Micros(bounds.deadline - back))
+  }
 
   for run in 0..max_gap_runs {
     offset = bounds.max_gap / max_gap_runs * run
-    for at in offset..bounds.deadline by bounds.max_gap { times.push(Micros(at)) }
+    for at in bounds.start + offset..bounds.deadline by bounds.max_gap { times.push(Micros(at)) }
   }
 
   // The minimum gap can push a check out of a busy bin, into a quiet one with few times of its own.
+  times.push(bounds.start + bounds.min_gap)
   for at in where_jobs_finish(curve, bounds) {
     times.push(at)
     if at + bounds.min_gap < bounds.deadline { times.push(at + bounds.min_gap) }
   }
 
   prove every at in sparsest { times.has(at) }
-  ordered = in_order(times, bounds.deadline)
+  ordered = in_order(times, bounds)
   prove is_route_among(sparsest, ordered, bounds)
   ordered
 }
 
-// The start, the deadline and each of these times that's between them, once each.
-fn in_order(take times: List<Micros>, deadline: Micros) -> List<Micros> {
-  proved require deadline > 0
-  claim result.size >= 2 and result[0] == 0 and result[result.size - 1] == deadline
+// The start, the deadline and each of these times that's between them and not past, once each.
+fn in_order(take times: List<Micros>, bounds: Bounds) -> List<Micros> {
+  claim result.size >= 2 and result[0] == bounds.start and result[1] >= bounds.now
+  claim result[result.size - 1] == bounds.deadline
   claim every j in 0..result.size {
     every i in 0..j { result[i] < result[j] }
   }
 
-  claim every at in old times { at > deadline or result.has(at) }
+  claim every at in old times { at < bounds.now or at > bounds.deadline or result.has(at) }
 
-  times.retain(at => 0 < at < deadline)
+  times.retain(at => bounds.start < at and bounds.now <= at < bounds.deadline)
   times.sort()
   times.dedup()
-  [Micros(0)] + times + [deadline]
+  [bounds.start] + times + [bounds.deadline]
 }
 
 // A part of the curve, and how many checks it deserves compared with the others.
 type Stretch { start: Micros, end: Micros, demand: F64 } where start < end
 
-// The edges of the bins, and more times inside the busy ones. Without limits on the gaps, the ideal
-// rate of checks goes as the square root of the rate at which jobs finish.
+// Now, the edges of the later bins, and more times inside the busy ones. Without limits on the
+// gaps, the ideal rate of checks goes as the square root of the rate at which jobs finish.
 fn where_jobs_finish(curve: Curve, bounds: Bounds) -> List<Micros> {
   var stretches = List<Stretch>(), total_demand = 0.0
   for i in 1..curve.points.size {
-    start = curve.points[i - 1].at
+    if curve.points[i].at <= bounds.now { continue }
+    start = max(curve.points[i - 1].at, bounds.now)
     end = min(curve.points[i].at, bounds.deadline)
     if start >= end { break }
 

@@ -55,10 +55,20 @@ pub spec fn gap_before(checks: [Duration], i: Int) -> Int {
 
 // Limits that some plan can meet, in microseconds. Any number of checks from `fewest` to `most` can
 // reach the deadline, and is within the budget.
-pub data Bounds { min_gap: Micros, max_gap: Micros, deadline: Micros, fewest: Micros, most: Micros }
+pub data Bounds {
+  start: Micros = 0,  // The first gap is measured from here.
+  now: Micros = 0,    // No check may come before this.
+  min_gap: Micros,
+  max_gap: Micros,
+  deadline: Micros,
+  fewest: Micros,
+  most: Micros,
+}
   where 1 <= min_gap <= max_gap
     and 1 <= fewest <= most
-    and most * min_gap <= deadline <= fewest * max_gap
+    and start <= now <= start + max_gap
+    and (most - 1) * min_gap <= deadline - max(now, start + min_gap)
+    and deadline - start <= fewest * max_gap
 
 internal fn Limits.bounds(self) -> Bounds fails Impossible {
   claim fails == not @are_possible()

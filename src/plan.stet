@@ -25,7 +25,7 @@ pub fn plan(histogram: Histogram, limits: Limits) -> List<Duration> fails Imposs
   // The forecast already makes the best gaps grow beyond all experience. But the search has only so
   // many candidates, and its gaps can wobble.
   bounds = limits.bounds()
-  route = widened(plan_route(histogram, bounds), histogram.experience(), bounds)
+  route = widened(plan_route(histogram, bounds), max(histogram.experience(), bounds.now), bounds)
   route[1..].map(at => at * 1us)
 }
 

@@ -1,4 +1,4 @@
-// A route is a job's start, at time 0, followed by the times of its checks.
+// A route is the start of its first gap, followed by the times of a job's checks.
 
 must not panic
 
@@ -8,7 +8,8 @@ import ./limits { Bounds, Micros }
 // Says that the times lead from the start to the deadline by allowed gaps, however many there are.
 pub spec fn is_route(times: [Micros], bounds: Bounds) -> Bool {
   times.size >= 2
-    and times[0] == 0
+    and times[0] == bounds.start
+    and times[1] >= bounds.now
     and times[times.size - 1] == bounds.deadline
     and (every time in times { time <= bounds.deadline })
     and every i in 1..times.size { bounds.min_gap <= times[i] - times[i - 1] <= bounds.max_gap }
@@ -26,14 +27,25 @@ pub fn expected_wait(times: [Micros], curve: Curve) -> F64 {
   wait
 }
 
-// Checks at a fixed interval, to within a microsecond.
+// Checks at a fixed interval, to within a microsecond. If the first would be before now, it's made
+// now, and the interval runs from there.
 pub fn even_route(bounds: Bounds, checks: Int) -> List<Micros> {
   require bounds.fewest <= checks <= bounds.most
   claim is_route(result, bounds) and result.size == checks + 1
 
-  gap = bounds.deadline / checks
-  short_gaps = checks - bounds.deadline % checks
-  List.filled_by(checks + 1, i => Micros(i * gap + max(0, i - short_gaps)))
+  if bounds.start + (bounds.deadline - bounds.start) / checks >= bounds.now {
+    return evenly_spaced(bounds.start, bounds.deadline, checks)
+  }
+
+  [bounds.start] + evenly_spaced(bounds.now, bounds.deadline, checks - 1)
+}
+
+fn evenly_spaced(from: Micros, to: Micros, gaps: Int) -> List<Micros> {
+  require 1 <= gaps <= to - from
+
+  gap = (to - from) / gaps
+  short_gaps = gaps - (to - from) % gaps
+  List.filled_by(gaps + 1, i => Micros(from + i * gap + max(0, i - short_gaps)))
 }
 
 // Follows `many` and then crosses over to `few`, so as to make exactly this many checks. It crosses
@@ -59,6 +71,9 @@ pub fn splice(few: [Micros], many: [Micros], checks: Int, bounds: Bounds) -> Lis
 // rate, moving a shorter gap ahead of a longer one never adds to the expected wait.
 pub fn widened(route: [Micros], from: Int, bounds: Bounds) -> List<Micros> {
   proved require is_route(route, bounds)
+
+  // To shorten a gap that's already under way could put its check before now.
+  proved require from >= bounds.now
   claim is_route(result, bounds) and result.size == route.size
   claim every i in 2..result.size {
     if result[i - 2] >= from { result[i - 1] - result[i - 2] <= result[i] - result[i - 1] }

@@ -6,6 +6,14 @@ const bounds = Bounds { min_gap: 1, max_gap: 10, deadline: 20, fewest: 2, most: 
 expect even_route(bounds, 2) == [0, 10, 20]
 expect even_route(bounds, 6) == [0, 3, 6, 9, 12, 16, 20]
 
+test "an even route from a later start has no check before now" {
+  later = Bounds { ..bounds, start: 4, now: 8, most: 13 }
+  expect even_route(later, 2) == [4, 12, 20]
+  expect even_route(later, 4) == [4, 8, 12, 16, 20]
+  expect even_route(later, 6) == [4, 8, 10, 12, 14, 17, 20]
+  expect even_route(Bounds { ..bounds, start: 10, now: 20, fewest: 1, most: 1 }, 1) == [10, 20]
+}
+
 test "a splice has any number of checks between its two routes" {
   few: List<Micros> = [0, 10, 12, 20]
   many: List<Micros> = [0, 8, 11, 14, 15, 17, 20]

@@ -48,10 +48,12 @@ pub fn best_route(candidates: [Micros], curve: Curve, bounds: Bounds) -> List<Mi
   splice(few, many, bounds.most, bounds)
 }
 
-// Says that the times increase from the start to the deadline, and that some of them make a route.
+// Says that the times are the start and then increase from now to the deadline, and that some of
+// them make a route.
 pub spec fn are_candidates(times: [Micros], bounds: Bounds) -> Bool {
   times.size >= 2
-    and times[0] == 0
+    and times[0] == bounds.start
+    and times[1] >= bounds.now
     and times[times.size - 1] == bounds.deadline
     and (every j in 0..times.size {
       every i in 0..j { times[i] < times[j] }
@@ -76,7 +78,8 @@ fn cheapest_route(stops: [Stop], bounds: Bounds, price: F64) -> List<Micros> {
   proved require are_candidates(times_of(stops), bounds)
   claim is_route(result, bounds)
 
-  prove stops.size >= 2 and stops[0].at == 0 and stops[stops.size - 1].at == bounds.deadline
+  prove stops.size >= 2 and stops[0].at == bounds.start and stops[1].at >= bounds.now
+  prove stops[stops.size - 1].at == bounds.deadline
 
   // The stops are in order, so the latest one that's been reached is also the nearest.
   prove every j in 0..stops.size {
@@ -174,7 +177,8 @@ fn overtaking_time(earlier: Departure, later: Departure, bounds: Bounds) -> Int 
 
 fn trace_back(previous: [Size?], stops: [Stop], bounds: Bounds) -> List<Micros> {
   proved require are_links(previous, stops, bounds), is_reached(previous, stops.size - 1)
-  proved require stops.size >= 2, stops[0].at == 0, stops[stops.size - 1].at == bounds.deadline
+  proved require stops.size >= 2, stops[stops.size - 1].at == bounds.deadline
+  proved require stops[0].at == bounds.start, every i in 1..stops.size { stops[i].at >= bounds.now }
   claim is_route(result, bounds)
 
   var index = stops.size - 1, times: List<Micros> = [bounds.deadline]

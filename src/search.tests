@@ -26,6 +26,22 @@ test "the gaps overrule the best places" {
   expect route_in_ms(jobs, 3, 1ms, 22ms) == [0, 16, 38, 60]
 }
 
+test "a route from a later start looks first for the jobs that have finished since" {
+  curve = learned(histogram_of([finished(9ms, 10ms), finished(19ms, 20ms), finished(39ms, 40ms)]))
+  bounds = Bounds {
+    start: 15_000,
+    now: 25_000,
+    min_gap: 1000,
+    max_gap: 60_000,
+    deadline: 60_000,
+    fewest: 1,
+    most: 3,
+  }
+
+  candidates = [bounds.start] + every_ms(60)[25..]
+  expect best_route(candidates, curve, bounds) == [15_000, 25_000, 40_000, 60_000]
+}
+
 // The textbook table, with a row for each check. It adds up when each job is noticed, and tries
 // every whole millisecond.
 fn least_wait(curve: Curve, budget: Int, min_gap: Int, max_gap: Int, deadline: Int) -> F64 {
