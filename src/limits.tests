@@ -60,3 +60,74 @@ test "small limits are refused exactly when a full search finds no plan" {
     }
   }
 }
+
+test "a time before the latest check is refused before anything else" {
+  from = each(Progress { now: -1us }, Progress { now: 9us, checked_at: 10, checks_made: 1 })
+  expect limits(each(0, 10), each(1s, 1h), 25s, 1m).bounds(from) fails :now_too_early
+}
+
+test "a count of checks doesn't overflow the smallest or the largest budget" {
+  from = Progress { now: 1s, checked_at: 1_000_000, checks_made: 1 << 56 }
+  expect limits(Int.min_value(), 1s, 1m, 1m).bounds(from) fails :budget_too_small(needed)
+    and needed == (1 << 56) + 1
+  expect limits(Int.max_value(), 1s, 1m, 1m).bounds(from).most == 59
+}
+
+// Tries every first check, and every run of gaps after it. Times are in microseconds.
+fn fewest_to_come(asked: Limits, checked_at: Int, now: Int) -> Int? {
+  (min_gap, max_gap) = (asked.min_gap.micros(), asked.max_gap.micros())
+  deadline = asked.deadline.micros()
+  for checks in 1..=deadline {
+    for first in now..=deadline {
+      gap = first - checked_at
+      is_allowed = if now - checked_at > max_gap {
+        first == now
+      } else {
+        max(min_gap, 1) <= gap <= max_gap
+      }
+
+      if not is_allowed { continue }
+      if first == deadline or can_reach(deadline - first, checks - 1, min_gap, max_gap) {
+        return checks
+      }
+    }
+  }
+
+  none
+}
+
+fn expected_refusal(asked: Limits, from: Progress) -> Impossible? {
+  latest = from.checked_at * 1us
+  min_gap = max(asked.min_gap, 1us)
+  if from.now < latest { return :now_too_early }
+  if asked.max_gap < min_gap { return :no_gap_allowed }
+  if asked.deadline < from.now or asked.deadline - latest < min_gap { return :deadline_too_soon }
+  to_come =
+    fewest_to_come(asked, from.checked_at, from.now.micros()) else return :deadline_between_checks
+  if from.checks_made + to_come > asked.budget {
+    return :budget_too_small(from.checks_made + to_come)
+  }
+
+  none
+}
+
+test "a job that's under way is refused just when a full search says, and for its reason" {
+  from = Progress { now: each(-1..=9) * 1us, checked_at: each(0, 3), checks_made: 2 }
+  for budget in 1..=6 {
+    for min_gap in -1..=4 {
+      for max_gap in -1..=4 {
+        for deadline in -1..=13 {
+          asked = limits(budget, min_gap * 1us, max_gap * 1us, deadline * 1us)
+          refusal: Impossible? = {
+            _ = asked.bounds(from)
+            none
+          } catch reason {
+            reason
+          }
+
+          expect refusal == expected_refusal(asked, from)
+        }
+      }
+    }
+  }
+}
