@@ -15,6 +15,7 @@ import ./src/histogram { Histogram }
 import ./src/job as jobs
 import ./src/limits { Micros }
 import ./src/plan as planning
+import ./src/progress { Progress }
 
 pub type Limits = limits.Limits
 pub type Impossible = limits.Impossible
@@ -57,6 +58,19 @@ pub fn Planner.start(self, kind: Str, within: Limits) -> Job fails Impossible {
   claim if succeeds { result.is_new(kind, within, @plan(kind, within)) }
 
   jobs.start(kind, within, @plan(kind, within))
+}
+
+// Like `start`, for a job that began `now` ago and that you haven't checked yet. If the maximum gap
+// has already passed, its first check is due now.
+pub fn Planner.take_over(self, kind: Str, now: Duration, within: Limits) -> Job fails Impossible {
+  claim fails == not Progress { now }.can_meet(within)
+  claim if fails :deadline_too_far(furthest) { Progress { now }.reaches_just_to(within, furthest) }
+  claim if succeeds {
+    checks = planning.plan(@histogram(kind), within, Progress { now })
+    jobs.is_new_at(result, now, kind, within, checks)
+  }
+
+  jobs.start(kind, within, planning.plan(@histogram(kind), within, Progress { now }), now)
 }
 
 // Learns from a job that's done, or that you've given up on. Finish each job once.

@@ -140,6 +140,16 @@ test "a saved job whose planned checks are out of order, or in its past, is refu
     is none
 }
 
+test "a saved job with a check before the time that it was planned at is refused" {
+  saved = `{"kind":"export","evidence":{"running_at":0},"checks_made":1,"budget":3,`
+    + `"min_gap":1,"max_gap":5,"checked_at":10,"planned":[20,25],"planned_at":20}`
+  expect json.decode<Job>(saved).next_check() == 20us
+  expect json.try_decode<Job>(saved.replace("[20,25]", "[19,24]")) is none
+
+  // A job from before there was any replanning still keeps to its maximum gap.
+  expect json.decode<Job>(saved.replace(`,"planned_at":20`, "")).next_check() == 15us
+}
+
 // A generated Histogram seldom has many bins, since each has to start where the last one ends.
 test "a saved planner with any weights in its bins can plan and learn" (
   weights: List<(histogram.Weight, histogram.Weight)>,

@@ -6,6 +6,7 @@ must not panic
 import json { Json }
 import ./evidence { BadReport, Evidence, Status }
 import ./limits { Limits, Micros }
+import ./progress { Progress }
 
 pub type Job {
   pub readonly kind: Text,
@@ -14,20 +15,22 @@ pub type Job {
   internal readonly budget: Int,
   internal readonly min_gap: Micros,
   internal readonly max_gap: Micros,
-  internal readonly checked_at: Micros,     // The latest check, whether or not it was answered.
-  internal readonly planned: List<Micros>,  // The checks that are still to come.
+  internal readonly checked_at: Micros,      // The latest check, whether or not it was answered.
+  internal readonly planned: List<Micros>,   // The checks that are still to come.
+  internal readonly planned_at: Micros = 0,  // When they were planned. None is due before then.
 }
   claim 1 <= @min_gap <= @max_gap
   claim @planned.is_empty() or @checks_made + @planned.size <= @budget
   claim every i, due in @planned {
     due > if i == 0 { @checked_at } else { @planned[i - 1] }
   }
+  claim every due in @planned { due >= @planned_at }
 
 pub Job is Json { is_saved = true }
 
-pub fn start(kind: Str, limits: Limits, checks: [Duration]) -> Job {
-  proved require limits.are_possible(), limits.are_met_by(checks)
-  claim result.is_new(kind, limits, checks)
+pub fn start(kind: Str, limits: Limits, checks: [Duration], now: Duration = 0s) -> Job {
+  proved require Progress { now }.can_meet(limits), Progress { now }.meets(limits, checks)
+  claim is_new_at(result, now, kind, limits, checks)
 
   Job {
     kind,
@@ -38,26 +41,46 @@ pub fn start(kind: Str, limits: Limits, checks: [Duration]) -> Job {
     max_gap: limits.max_gap.micros(),
     checked_at: 0,
     planned: checks.map(at => Micros(at.micros())),
+    planned_at: now.micros(),
   }
 }
 
 // Says that this job has just these checks ahead of it, and none behind it.
 pub spec fn Job.is_new(self, kind: Str, limits: Limits, checks: [Duration]) -> Bool {
-  @kind == kind
-    and @evidence.is_empty()
-    and @checks_made == 0
-    and @checked_at == 0
-    and @budget == limits.budget
-    and @min_gap == max(limits.min_gap.micros(), 1)
-    and @max_gap == limits.max_gap.micros()
-    and @planned == checks.map(at => at.micros())
+  is_new_at(self, 0s, kind, limits, checks)
+}
+
+pub spec fn is_new_at(
+  job: Job,
+  now: Duration,
+  kind: Str,
+  limits: Limits,
+  checks: [Duration],
+) -> Bool {
+  job.kind == kind
+    and job.evidence.is_empty()
+    and job.checks_made == 0
+    and job.checked_at == 0
+    and has_plan(job, now, limits, checks)
+}
+
+// Says that these limits govern the job, and that just these checks, planned now, are ahead of it.
+pub spec fn has_plan(job: Job, now: Duration, limits: Limits, checks: [Duration]) -> Bool {
+  job.budget == limits.budget
+    and job.min_gap == max(limits.min_gap.micros(), 1)
+    and job.max_gap == limits.max_gap.micros()
+    and job.planned == checks.map(at => at.micros())
+    and job.planned_at == now.micros()
 }
 
 // When to check next, counted from the job's start. Returns none once the job has been seen done,
-// or its plan has run out. If the last check wasn't on time, this one moves to keep the gaps.
+// or its plan has run out. If the last check wasn't on time, this one moves to keep the gaps,
+// though never to before the time at which it was planned.
 pub fn Job.next_check(self) -> Duration? {
   claim if result is some(due) {
-    @checks_made < @budget and @min_gap <= due.micros() - @checked_at <= @max_gap
+    @checks_made < @budget
+      and due.micros() >= max(@checked_at + @min_gap, @planned_at)
+      and (due.micros() - @checked_at <= @max_gap or due.micros() == @planned_at)
   }
 
   claim if @is_done() or @planned.is_empty() {
@@ -70,7 +93,8 @@ pub fn Job.next_check(self) -> Duration? {
 
   if @is_done() { return none }
   due: Int = try @planned.first()
-  Duration.checked_from_micros(due.clamp(@checked_at + @min_gap, @checked_at + @max_gap))
+  latest = max(@checked_at + @max_gap, @planned_at)
+  Duration.checked_from_micros(due.clamp(@checked_at + @min_gap, latest))
 }
 
 pub fn Job.is_done(self) -> Bool {
@@ -115,6 +139,7 @@ spec fn Job.counts_check(self, before: Job, at: Int) -> Bool {
     and @checks_made == before.checks_made + 1
     and @checked_at == max(before.checked_at, at)
     and @kind == before.kind
+    and @planned_at == before.planned_at
     and (@budget, @min_gap, @max_gap) == (before.budget, before.min_gap, before.max_gap)
 }
 

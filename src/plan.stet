@@ -6,6 +6,7 @@ import ./candidates { candidates }
 import ./forecast { forecast }
 import ./histogram { Histogram }
 import ./limits { Bounds, Impossible, Limits, Micros, gap_before }
+import ./progress { Progress }
 import ./route { is_route, widened }
 import ./search { best_route }
 
@@ -13,18 +14,23 @@ import ./search { best_route }
 // limit", a plan spends no more than this, beyond those that the maximum gap needs.
 const most_optional_checks = 100_000
 
-// Returns the times of the checks, counted from the job's start.
-pub fn plan(histogram: Histogram, limits: Limits) -> List<Duration> fails Impossible {
-  claim fails == not limits.are_possible()
-  claim if fails :deadline_too_far(furthest) { limits.reach_just_to(furthest) }
+// Returns the times of the checks that are still to come, counted from the job's start.
+//
+// They suit a job that was running at its latest check. That scales all of the later chances alike,
+// which changes no route's rank, so the forecast is the same as for a new job.
+pub fn plan(histogram: Histogram, limits: Limits, from: Progress = Progress {}) -> List<Duration>
+    fails Impossible {
+  claim fails == not from.can_meet(limits)
+  claim if fails :deadline_too_far(furthest) { from.reaches_just_to(limits, furthest) }
   claim if succeeds { result.size <= 300_000 }
   claim if succeeds {
-    limits.are_met_by(result) and widens_after(result, histogram.experience())
+    from.meets(limits, result)
+      and widens_after(result, max(histogram.experience(), from.now.micros()))
   }
 
   // The forecast already makes the best gaps grow beyond all experience. But the search has only so
   // many candidates, and its gaps can wobble.
-  bounds = limits.bounds()
+  bounds = limits.bounds(from)
   route = widened(plan_route(histogram, bounds), max(histogram.experience(), bounds.now), bounds)
   route[1..].map(at => at * 1us)
 }
