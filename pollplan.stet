@@ -73,6 +73,25 @@ pub fn Planner.take_over(self, kind: Str, now: Duration, within: Limits) -> Job 
   jobs.start(kind, within, planning.plan(@histogram(kind), within, Progress { now }), now)
 }
 
+// Replaces a job's limits, and its remaining checks with the best ones by what's known today. The
+// budget is for the job's whole life. A job that's been seen done is left as it is.
+pub fn Planner.replan(self, edit job: Job, now: Duration, within: Limits) fails Impossible {
+  spec from = jobs.progress(old job, now)
+
+  claim fails == not ((old job).is_done() or from.can_meet(within))
+  claim if fails :deadline_too_far(furthest) { from.reaches_just_to(within, furthest) }
+  claim jobs.has_same_past(job, old job)
+  claim if fails or (old job).is_done() {
+    identical(job, old job)
+  } else {
+    jobs.has_plan(job, now, within, planning.plan(@histogram(job.kind), within, from))
+  }
+
+  if job.is_done() { return }
+  checks = planning.plan(@histogram(job.kind), within, jobs.progress(job, now))
+  jobs.replan(edit job, now, within, checks)
+}
+
 // Learns from a job that's done, or that you've given up on. Finish each job once.
 pub fn Planner.finish(edit self, job: Job) {
   claim @has_learned(old self, job.kind, job.evidence)

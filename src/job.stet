@@ -64,6 +64,35 @@ pub spec fn is_new_at(
     and has_plan(job, now, limits, checks)
 }
 
+pub fn progress(job: Job, now: Duration) -> Progress {
+  claim result.now == now
+  claim result.checked_at == job.checked_at and result.checks_made == job.checks_made
+
+  Progress { now, checked_at: job.checked_at, checks_made: job.checks_made }
+}
+
+// Replaces a job's limits, and the checks that are still to come.
+pub fn replan(edit job: Job, now: Duration, limits: Limits, checks: [Duration]) {
+  proved require progress(job, now).can_meet(limits), progress(job, now).meets(limits, checks)
+  claim has_plan(job, now, limits, checks) and has_same_past(job, old job)
+
+  job = Job {
+    ..job,
+    budget: limits.budget,
+    min_gap: max(limits.min_gap.micros(), 1),
+    max_gap: limits.max_gap.micros(),
+    planned: checks.map(at => Micros(at.micros())),
+    planned_at: now.micros(),
+  }
+}
+
+pub spec fn has_same_past(job: Job, before: Job) -> Bool {
+  job.kind == before.kind
+    and job.evidence == before.evidence
+    and job.checks_made == before.checks_made
+    and job.checked_at == before.checked_at
+}
+
 // Says that these limits govern the job, and that just these checks, planned now, are ahead of it.
 pub spec fn has_plan(job: Job, now: Duration, limits: Limits, checks: [Duration]) -> Bool {
   job.budget == limits.budget
