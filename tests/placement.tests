@@ -3,18 +3,21 @@
 
 import pollplan { Evidence, Limits, Planner }
 import random
-import ./model { taught }
+import ./builds { checks_to_come }
+import ./model { Model, taught }
 
 // The least mean time at which jobs are noticed, or given up on, by checks at some of these times.
-// It's the textbook table, with a row for each check. The times run from 0 to the deadline.
-fn soonest_notice(times: [Int], running: [F64], limits: Limits) -> F64 {
-  var row = times.map(at => if at == 0 { 0.0 } else { F64.infinity() })
+// It's the textbook table, with a row for each check. The times run from the latest check, or the
+// job's start, to the deadline.
+fn soonest_notice(times: [Int], running: [F64], limits: Limits, now: Int = 0) -> F64 {
+  var row = times.map(at => if at == times[0] { 0.0 } else { F64.infinity() })
   for _ in 0..limits.budget {
     var next = copy row
     for to, at in times {
+      if at < now { continue }
       for from in reverse 0..to {
         gap = at - times[from]
-        if gap > limits.max_gap.micros() { break }
+        if gap > limits.max_gap.micros() and at != now { break }
         if gap < limits.min_gap.micros() { continue }
         next[to] = min(next[to], row[from] + F64(at) * (running[from] - running[to]))
       }
@@ -70,13 +73,9 @@ fn planned_times(planner: Planner, limits: Limits) -> List<Int> {
   [0] + planner.plan("export", limits).map(at => at.micros())
 }
 
-test "a plan is close to the best that a textbook table finds for the model" (seed: u32) {
-  var rng = random.new(seed)
-  limits = random_limits(edit rng)
-  (planner, model) = taught(edit rng, limits.deadline.micros() * 6 / 5)
-  planned = planned_times(planner, limits)
-
-  // The table may also use the plan's own times, so it's never the worse of the two.
+// The times that a table may use, which are closest where the model's jobs finish. It may also use
+// the plan's own, so it's never the worse of the two.
+fn table_times(model: Model, planned: [Int], limits: Limits) -> List<Int> {
   var corners = model.corners()
   corners.dedup()
   var times = planned + List.filled_by(60, i => limits.deadline.micros() * i.pow(3) / 60.pow(3))
@@ -84,11 +83,58 @@ test "a plan is close to the best that a textbook table finds for the model" (se
     times += List.filled_by(13, part => corners[i - 1] + (corners[i] - corners[i - 1]) * part / 12)
   }
 
-  times = grid(times + corners, limits)
+  grid(times + corners, limits)
+}
+
+test "a plan is close to the best that a textbook table finds for the model" (seed: u32) {
+  var rng = random.new(seed)
+  limits = random_limits(edit rng)
+  (planner, model) = taught(edit rng, limits.deadline.micros() * 6 / 5)
+  planned = planned_times(planner, limits)
+  times = table_times(model, planned, limits)
   running = model.chances_of_running(times)
   duration = mean_duration(times, running)
   lateness = mean_notice(planned, model.chances_of_running(planned)) - duration
   expect lateness <= 1.1 * (soonest_notice(times, running, limits) - duration)
+}
+
+// The chances for a job that was running at the first of these times.
+fn chances_since(model: Model, times: [Int]) -> List<F64> {
+  chances = model.chances_of_running(times)
+  chances.map(chance => chance / chances[0])
+}
+
+fn expect_replanned_near_best(seed: u32) {
+  var rng = random.new(seed)
+  limits = random_limits(edit rng)
+  deadline = limits.deadline.micros()
+  (planner, model) = taught(edit rng, deadline * 6 / 5)
+  latest = deadline * rng.below(90) / 100 / 10.pow(rng.below(2))
+  now = latest + (deadline - latest) * rng.below(90) / 100 / 10.pow(rng.below(3))
+
+  var job = Planner().start("export", limits)
+  job.report_no_answer(latest * 1us)
+  planner.replan(edit job, now * 1us, Limits { ..limits, budget: limits.budget + 1 }) catch reason {
+    expect reason is :deadline_too_soon | :deadline_between_checks
+    return
+  }
+
+  planned = [latest] + checks_to_come(job).map(at => at.micros())
+  earliest = max(now, latest + limits.min_gap.micros())
+  spread = List.filled_by(60, i => earliest + (deadline - earliest) * i / 60)
+  times = [latest] + table_times(model, planned + spread, limits).filter(at => at >= earliest)
+  running = chances_since(model, times)
+
+  // No plan can notice a job before the earliest check, so that wait isn't counted as lateness.
+  unavoidable = F64(earliest) + mean_duration(times[1..], running[1..])
+  lateness = mean_notice(planned, chances_since(model, planned)) - unavoidable
+  expect lateness <= 1.1 * (soonest_notice(times, running, limits, now) - unavoidable)
+}
+
+test "replanned checks are close to the best that a textbook table finds for the model" (
+  seed: u32,
+) {
+  expect_replanned_near_best(seed)
 }
 
 fn shares_running(durations: [Int], times: [Int]) -> List<F64> {
