@@ -15,13 +15,13 @@ pub spec fn is_route(times: [Micros], bounds: Bounds) -> Bool {
     and every i in 1..times.size { bounds.min_gap <= times[i] - times[i - 1] <= bounds.max_gap }
 }
 
-// The expected time until a job is noticed, or given up on. Each gap is waited out by the jobs that
-// are running at its start. A job's own duration is the same whatever the route, so the route with
-// the least wait is also the one that notices it least late.
-pub fn expected_wait(times: [Micros], curve: Curve) -> F64 {
+// The expected time from now until a job is noticed, or given up on. Each gap is waited out by the
+// jobs that are running at its start. A job's own duration is the same whatever the route, so the
+// route with the least wait is also the one that notices it least late.
+pub fn expected_wait(times: [Micros], curve: Curve, now: Micros = 0) -> F64 {
   var wait = 0.0
   for i in 1..times.size {
-    wait += F64(times[i] - times[i - 1]) * curve.running_at(times[i - 1])
+    wait += F64(times[i] - max(times[i - 1], now)) * curve.running_at(times[i - 1])
   }
 
   wait

@@ -31,7 +31,7 @@ pub fn best_route(candidates: [Micros], curve: Curve, bounds: Bounds) -> List<Mi
     decreases many.size + bounds.most - settled
 
     // At this price the two cost the same, so any route that's cheaper lies between them.
-    saving = expected_wait(few, curve) - expected_wait(many, curve)
+    saving = expected_wait(few, curve, bounds.now) - expected_wait(many, curve, bounds.now)
     found = cheapest_route(stops, bounds, saving / F64(many.size - few.size))
     checks = found.size - 1
     if checks <= settled or found.size >= many.size { break }
@@ -87,7 +87,10 @@ fn cheapest_route(stops: [Stop], bounds: Bounds, price: F64) -> List<Micros> {
   }
 
   var costs = List<F64?>.filled(stops.size, none), previous = List<Size?>.filled(stops.size, none)
-  costs[0] = 0.0
+
+  // The wait up to now is the same for every route, and is left out. For a job that's long overdue,
+  // it's so much larger than the rest that rounding would hide the difference between routes.
+  costs[0] = F64(bounds.start - bounds.now) * stops[0].running
 
   var departures = Deque<Departure>(), offered = 0
   for index, stop in stops {

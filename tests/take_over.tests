@@ -1,7 +1,7 @@
 // Picking up a job that began before the program did.
 
 import json
-import pollplan { Job, Limits, Planner }
+import pollplan { Evidence, Job, Limits, Planner }
 import random
 import ./builds { checks_to_come, gaps_between, knowing_builds, usual }
 import ./model { taught }
@@ -72,4 +72,18 @@ test "a job can be taken over at the end of time, however short its gaps" {
   limits = Limits { budget: 9, min_gap: 0s, max_gap: 1us, deadline: last }
   job = knowing_builds().take_over("build", last - 2us, limits)
   expect checks_to_come(job) == [last - 2us, last - 1us, last]
+}
+
+test "a job that's long overdue doesn't spend its checks in a burst" {
+  var planner = Planner(), seen = Evidence()
+  seen.report(500ms, :running)
+  seen.report(1s, :done)
+  for _ in 0..100 { planner.record("export", seen) }
+
+  // By now the chance of finishing hardly changes in a minute, so the best gaps are even.
+  (now, budget) = (each(24h, 720h), each(12, 100))
+  limits = Limits { budget, min_gap: 0s, max_gap: 1000h, deadline: now + 1m }
+  gaps = gaps_between(checks_to_come(planner.take_over("export", now, limits)))
+  even = 1m / (budget - 1)
+  expect gaps.all(gap => even * 8 / 10 < gap < even * 12 / 10)
 }
