@@ -2,6 +2,7 @@
 
 import pollplan { Evidence, Limits, Planner }
 import random
+import ./builds { checks_to_come }
 
 data Gap { start: Duration, length: Duration }
 
@@ -29,19 +30,31 @@ fn gaps_beyond(longest: Duration, checks: [Duration]) -> List<Gap> {
   gaps.filter(gap => gap.start >= longest * 102 / 100)
 }
 
-test "with loose limits, each gap beyond experience is longer than the one before" (seed: u32) {
-  var rng = random.new(seed)
-  longest = rng.between(1, 10.pow(rng.between(1, 5))) * 100ms
-  deadline = longest * rng.between(100, 1000)
-  limits = Limits { budget: rng.between(3, 40), min_gap: 0s, max_gap: deadline, deadline }
-  gaps = gaps_beyond(longest, taught(edit rng, longest).plan("export", limits))
-
-  // In backoff, a gap grows by the same factor as the time waited. This asks for a quarter of that.
+// In backoff, a gap grows by the same factor as the time waited. This asks for a quarter of that.
+fn expect_growing(gaps: [Gap]) {
   for i in 1..gaps.size {
     waited_growth = gaps[i - 1].length.float_seconds() / gaps[i - 1].start.float_seconds()
     gap_growth = gaps[i].length.float_seconds() / gaps[i - 1].length.float_seconds() - 1.0
     expect gap_growth >= waited_growth / 4.0
   }
+}
+
+test "with loose limits, each gap beyond experience is longer than the one before" (seed: u32) {
+  var rng = random.new(seed)
+  longest = rng.between(1, 10.pow(rng.between(1, 5))) * 100ms
+  deadline = longest * rng.between(100, 1000)
+  limits = Limits { budget: rng.between(3, 40), min_gap: 0s, max_gap: deadline, deadline }
+  expect_growing(gaps_beyond(longest, taught(edit rng, longest).plan("export", limits)))
+}
+
+test "with loose limits, the gaps grow just the same for a job that's taken over" (seed: u32) {
+  var rng = random.new(seed)
+  longest = rng.between(1, 10.pow(rng.between(1, 5))) * 100ms
+  now = longest * rng.between(2, 10.pow(rng.between(1, 4)))
+  deadline = now * rng.between(100, 1000)
+  limits = Limits { budget: rng.between(3, 40), min_gap: 0s, max_gap: deadline, deadline }
+  job = taught(edit rng, longest).take_over("export", now, limits)
+  expect_growing(gaps_beyond(longest, checks_to_come(job)))
 }
 
 test "with any limits, a gap doubles as the wait grows fivefold, unless a limit holds it" (
