@@ -76,7 +76,7 @@ pub fn Planner.take_over(self, kind: Str, now: Duration, within: Limits) -> Job 
 // Replaces a job's limits, and its remaining checks with the best ones by what's known today. The
 // budget is for the job's whole life. A job that's been seen done is left as it is.
 pub fn Planner.replan(self, edit job: Job, now: Duration, within: Limits) fails Impossible {
-  spec from = jobs.progress(old job, now)
+  spec from = jobs.progress_of(old job, now)
 
   claim fails == not ((old job).is_done() or from.can_meet(within))
   claim if fails :deadline_too_far(furthest) { from.reaches_just_to(within, furthest) }
@@ -88,7 +88,7 @@ pub fn Planner.replan(self, edit job: Job, now: Duration, within: Limits) fails 
   }
 
   if job.is_done() { return }
-  checks = planning.plan(@histogram(job.kind), within, jobs.progress(job, now))
+  checks = planning.plan(@histogram(job.kind), within, jobs.progress_of(job, now))
   jobs.replan(edit job, now, within, checks)
 }
 

@@ -64,7 +64,7 @@ pub spec fn is_new_at(
     and has_plan(job, now, limits, checks)
 }
 
-pub fn progress(job: Job, now: Duration) -> Progress {
+pub fn progress_of(job: Job, now: Duration) -> Progress {
   claim result.now == now
   claim result.checked_at == job.checked_at and result.checks_made == job.checks_made
 
@@ -73,7 +73,7 @@ pub fn progress(job: Job, now: Duration) -> Progress {
 
 // Replaces a job's limits, and the checks that are still to come.
 pub fn replan(edit job: Job, now: Duration, limits: Limits, checks: [Duration]) {
-  proved require progress(job, now).can_meet(limits), progress(job, now).meets(limits, checks)
+  proved require progress_of(job, now).can_meet(limits), progress_of(job, now).meets(limits, checks)
   claim has_plan(job, now, limits, checks) and has_same_past(job, old job)
 
   job = Job {

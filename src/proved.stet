@@ -1,20 +1,53 @@
-// Rules about a job's whole run, from `Planner.start` until `next_check` has no more to ask for.
+// Rules about a job's whole run, from when it's planned until `next_check` has no more to ask for.
 
 must terminate
 
 import ../pollplan { Job, Limits, Planner, Status }
+import ./job as jobs { has_plan, progress_of }
+import ./progress { Progress }
 
 // A caller who's always on time is asked for exactly the plan's checks, while the job runs.
 pub fn checks_asked_for(planner: Planner, kind: Str, limits: Limits) -> List<Duration> {
   claim if limits.are_possible() { succeeds and result == planner.plan(kind, limits) }
 
-  var job = planner.start(kind, limits), asked = List<Duration>()
-  spec checks = planner.plan(kind, limits)
+  followed(planner.start(kind, limits), limits, planner.plan(kind, limits), 0s)
+}
+
+// The same caller is asked for checks that meet the new limits, once any job has been replanned.
+pub fn checks_asked_for_next(
+  planner: Planner,
+  take job: Job,
+  now: Duration,
+  limits: Limits,
+) -> List<Duration> {
+  proved require not job.is_done(), job.checks_made <= 1 << 55
+  spec from = progress_of(old job, now)
+
+  claim if from.can_meet(limits) {
+    succeeds and from.meets(limits, result) and result.size <= 300_000
+  }
+
+  planner.replan(edit job, now, limits)
+  followed(job, limits, job.planned.map(at => at * 1us), now)
+}
+
+fn followed(take job: Job, limits: Limits, checks: [Duration], now: Duration) -> List<Duration> {
+  spec from = progress_of(old job, now)
+
+  proved require has_plan(job, now, limits, checks), progress_of(job, now).meets(limits, checks)
+  proved require not job.is_done(), job.checks_made + checks.size <= 1 << 56
+  claim succeeds and result == checks
+
+  var asked = List<Duration>()
   while job.next_check() is some(due) {
-    invariant limits.are_met_by(checks) and has_gaps_of(job, limits)
-    invariant job.checks_made == asked.size <= checks.size and asked == checks[..asked.size]
+    invariant has_gaps_of(job, limits)
+      and job.budget == limits.budget
+      and job.planned_at == now.micros()
+    invariant job.checks_made == from.checks_made + asked.size
+    invariant asked.size <= checks.size and asked == checks[..asked.size]
     invariant job.planned == checks[asked.size..].map(at => at.micros())
-    invariant job.checked_at == if asked.size == 0 { 0 } else { checks[asked.size - 1].micros() }
+    invariant job.checked_at
+      == if asked.size == 0 { from.checked_at } else { checks[asked.size - 1].micros() }
     invariant not job.is_done()
     decreases job.planned.size
 
@@ -23,6 +56,13 @@ pub fn checks_asked_for(planner: Planner, kind: Str, limits: Limits) -> List<Dur
   }
 
   asked
+}
+
+pub proof fn taking_over_at_zero_is_starting(planner: Planner, kind: Str, limits: Limits) {
+  claim Progress {}.can_meet(limits) == limits.are_possible()
+  claim if planner.start(kind, limits) returns started {
+    if planner.take_over(kind, 0s, limits) returns taken { taken == started }
+  }
 }
 
 // However late each check is made, a job that ends by the deadline is seen done, within the budget.
@@ -40,11 +80,43 @@ pub fn polled(
   // That's 18,000 years. Past it, the minimum gap could push a check beyond the longest Duration.
   proved require limits.deadline.micros() <= 1 << 59
   claim succeeds and result.checks_made <= limits.budget
-  claim succeeds
-    and result.evidence.first_done() is some(noticed)
-    and result.evidence.last_running() < duration <= noticed
+  claim succeeds and was_noticed(result, duration)
 
-  var job = planner.start(kind, limits)
+  poll(planner.start(kind, limits), limits, duration, delays)
+}
+
+// The same goes for any job that's been replanned, if what's known of it so far is true.
+pub fn polled_after_replan(
+  planner: Planner,
+  take job: Job,
+  now: Duration,
+  limits: Limits,
+  duration: Duration,
+  delays: [Duration],
+) -> Job {
+  proved require not job.is_done(), job.checks_made <= 1 << 55
+  proved require progress_of(job, now).can_meet(limits), limits.deadline.micros() <= 1 << 59
+  proved require job.evidence.last_running() < duration <= limits.deadline
+  proved require every delay in delays { delay >= 0s }
+  claim succeeds and result.checks_made <= limits.budget
+  claim succeeds and was_noticed(result, duration)
+
+  planner.replan(edit job, now, limits)
+  poll(job, limits, duration, delays)
+}
+
+spec fn was_noticed(job: Job, duration: Duration) -> Bool {
+  job.evidence.first_done() is some(noticed) and job.evidence.last_running() < duration <= noticed
+}
+
+fn poll(take job: Job, limits: Limits, duration: Duration, delays: [Duration]) -> Job {
+  proved require not job.is_done(), leads_to(job, limits.deadline)
+  proved require job.checks_made + job.planned.size <= min(limits.budget, 1 << 56)
+  proved require job.evidence.last_running() < duration <= limits.deadline
+  proved require job.min_gap <= limits.deadline.micros() <= 1 << 59
+  proved require every delay in delays { delay >= 0s }
+  claim succeeds and result.checks_made <= limits.budget and was_noticed(result, duration)
+
   while job.next_check() is some(due) {
     invariant job.checks_made + job.planned.size <= min(limits.budget, 1 << 56)
     invariant job.evidence.running_at < duration.micros()
@@ -78,6 +150,49 @@ pub fn reported(planner: Planner, kind: Str, limits: Limits, reports: [Report]) 
   var job = planner.start(kind, limits)
   for report in reports {
     invariant if job.checked_at < limits.deadline.micros() and job.checks_made < limits.budget {
+      job.planned.last() == limits.deadline.micros()
+    }
+
+    make(edit job, report) catch _ { continue }
+  }
+
+  job
+}
+
+// Whatever a job has been through, and whatever is reported after it's replanned, it keeps to the
+// time and the limits that were given, and isn't given up on early.
+pub fn replanned(
+  planner: Planner,
+  take job: Job,
+  now: Duration,
+  limits: Limits,
+  reports: [Report],
+) -> Job {
+  claim if succeeds and result.next_check() is some(due) {
+    gap = due.micros() - result.checked_at
+    due >= now
+      and gap >= max(limits.min_gap.micros(), 1)
+      and (gap <= limits.max_gap.micros() or due == now)
+      and result.checks_made < limits.budget
+  }
+
+  claim if succeeds
+      and result.next_check() is none
+      and not result.is_done()
+      and limits.deadline.micros() <= 1 << 59 {
+    result.checked_at >= limits.deadline.micros() or result.checks_made >= limits.budget
+  }
+
+  planner.replan(edit job, now, limits)
+  for report in reports {
+    invariant if (old job).is_done() { job.is_done() }
+    invariant job.is_done()
+      or (has_gaps_of(job, limits)
+        and job.budget == limits.budget
+        and job.planned_at == now.micros())
+    invariant if not job.is_done()
+        and job.checked_at < limits.deadline.micros()
+        and job.checks_made < limits.budget {
       job.planned.last() == limits.deadline.micros()
     }
 
@@ -128,5 +243,6 @@ spec fn has_gaps_of(job: Job, limits: Limits) -> Bool {
 spec fn leads_to(job: Job, deadline: Duration) -> Bool {
   job.planned.last() == deadline.micros() and every i, due in job.planned {
     due - (if i == 0 { job.checked_at } else { job.planned[i - 1] }) <= job.max_gap
+      or due == job.planned_at
   }
 }

@@ -21,3 +21,15 @@ expect is_order_ignored(
   Report { at: 20s, status: :running },
   Report { at: 40s, status: none },
 )
+
+test "a job that's replanned after its maximum gap is asked for a check then, and not before" {
+  job = Planner().start("export", usual)
+  expect checks_asked_for_next(Planner(), job, 50s, usual) == [50s, 1m]
+  expect replanned(Planner(), job, 50s, usual, [Report { at: 5s, status: none }]).next_check()
+    == 50s
+}
+
+test "a job that ended before it was replanned is seen done at the first new check" {
+  job = polled_after_replan(Planner(), Planner().start("export", usual), 50s, usual, 30s, [1s])
+  expect (job.evidence.last_running(), job.evidence.first_done()) == (0s, some(51s))
+}

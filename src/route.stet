@@ -34,17 +34,25 @@ pub fn even_route(bounds: Bounds, checks: Int) -> List<Micros> {
   claim is_route(result, bounds) and result.size == checks + 1
 
   if bounds.start + (bounds.deadline - bounds.start) / checks >= bounds.now {
-    return evenly_spaced(bounds.start, bounds.deadline, checks)
+    return evenly_from(bounds.start, checks, bounds)
   }
 
-  [bounds.start] + evenly_spaced(bounds.now, bounds.deadline, checks - 1)
+  prove (checks - 1) * bounds.max_gap >= bounds.deadline - bounds.now
+  [bounds.start] + evenly_from(bounds.now, checks - 1, bounds)
 }
 
-fn evenly_spaced(from: Micros, to: Micros, gaps: Int) -> List<Micros> {
-  require 1 <= gaps <= to - from
+// Divides the time from `from` to the deadline into this many gaps.
+fn evenly_from(from: Micros, gaps: Int, bounds: Bounds) -> List<Micros> {
+  proved require gaps >= 1, gaps * bounds.min_gap <= bounds.deadline - from <= gaps * bounds.max_gap
+  claim result.size == gaps + 1 and result[0] == from and result[gaps] == bounds.deadline
+  claim result[1] == from + (bounds.deadline - from) / gaps
+  claim every time in result { time <= bounds.deadline }
+  claim every i in 1..result.size {
+    bounds.min_gap <= result[i] - result[i - 1] <= bounds.max_gap
+  }
 
-  gap = (to - from) / gaps
-  short_gaps = gaps - (to - from) % gaps
+  gap = (bounds.deadline - from) / gaps
+  short_gaps = gaps - (bounds.deadline - from) % gaps
   List.filled_by(gaps + 1, i => Micros(from + i * gap + max(0, i - short_gaps)))
 }
 

@@ -188,6 +188,7 @@ fn trace_back(previous: [Size?], stops: [Stop], bounds: Bounds) -> List<Micros> 
   for earlier in reverse 0..stops.size - 1 {
     invariant index == 0 or (previous[index] is some(from) and from < earlier)
     invariant times[0] == bounds.deadline and times[times.size - 1] == stops[index].at
+    invariant every i in 0..times.size - 1 { times[i] >= bounds.now }
     invariant every i in 1..times.size {
       bounds.min_gap <= times[i - 1] - times[i] <= bounds.max_gap
     }
