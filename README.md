@@ -35,16 +35,63 @@ examples/wait.stet is the same loop with a real clock, and is the one to copy. e
 |-|-|
 | `Planner(memory = 100)` | Makes a planner that reflects roughly the last `memory` jobs of each kind. |
 | `planner.start(kind, limits)` | Plans a job's checks, and returns a Job. Fails with `Impossible` if no plan of 200,000 checks or fewer meets the limits. |
+| `planner.take_over(kind, now, limits)` | Like `start`, for a job that began `now` ago and that you haven't checked yet. |
+| `planner.replan(edit job, now, limits)` | Replaces the job's limits and its remaining checks, by what the planner knows today. Fails with `Impossible`, and then changes nothing. |
 | `job.next_check()` | Says when to check, or none if the job is done or out of checks. |
 | `job.report(elapsed, status)` | Takes `:running` or `:done`. Fails with `BadReport` if that contradicts an earlier report. |
 | `job.report_no_answer(elapsed)` | Spends a check that got no status, and learns nothing from it. |
-| `planner.finish(job)` | Learns from the job, even if you gave up on it. Call it once for each job. |
+| `planner.finish(job)` | Learns from the job, even if you gave up on it. Call it once for each job, at its real end. |
 | `planner.plan(kind, limits)` | Returns just the times, for a scheduler of your own. |
 | `planner.record(kind, evidence)` | Learns from an `Evidence()` that you've filled in with its `report`, as from a log. |
 | `planner.share_done_by(kind, elapsed)` | Estimates the share of jobs that are done by then. |
 | `planner.kinds()`, `planner.forget(kind)` | List the kinds, and drop one. |
 
 The last check is at the `deadline`. Save a Planner or a Job with `json.encode`, and read it back with `json.decode`.
+
+## Replanning
+A job keeps to the checks that it started with until you replan it. That spends no check, so do it whenever the plan may be stale:
+- after an extra check, as when your user presses refresh
+- after your client has slept through some checks
+- when the planner has learned more, as from the first jobs of a batch to finish
+- to give a slow job a later deadline or a larger budget, even if it has run out of checks
+
+```stet
+import you/pollplan { Limits, Planner }
+
+fn main() {
+  var limits = Limits { budget: 6, min_gap: 1s, max_gap: 30m, deadline: 1h }
+  var planner = Planner()
+  duration = 70m
+
+  // The build began 5 minutes ago.
+  var job = planner.take_over("build", 5m, limits)
+
+  // The user presses refresh, which spends a check.
+  job.report(6m, :running)
+  planner.replan(edit job, 6m, limits)
+
+  while job.next_check() is some(due) {
+    job.report(due, if due >= duration { :done } else { :running })
+
+    // The build is slow, so it gets another hour and four more checks, once.
+    if job.next_check() is none and not job.is_done() and limits.deadline == 1h {
+      limits = Limits { ..limits, budget: 10, deadline: 2h }
+      planner.replan(edit job, due, limits)
+    }
+  }
+
+  planner.finish(job)  // Only now is it over.
+  if job.evidence.first_done() is some(at) {
+    Console.print("noticed {(at - duration).seconds()}s late, by check {job.checks_made}")
+  }
+}
+```
+
+That's examples/replan.stet. **Finish an extended job only once, at its real end.** If you also finish it when it first runs out of checks, it counts twice, and once as given up on.
+
+`now` and the deadline count from the job's start, and the budget includes the checks already made. The first new check is never before `now`, and is within the gaps of the latest check, answered or not. If the maximum gap has already passed, it's due exactly `now`. The new checks suit a job that was running at its latest check, and may have finished since. A job that's been seen done is left as it is.
+
+A `now` that's negative, or before the latest check, is refused with `:now_too_early`. The other reasons are those of `start`, for the checks still to come. `:budget_too_small(needed)` gives the whole budget, and `:deadline_too_far(furthest)` gives the furthest that 200,000 more checks can reach.
 
 ## Distant deadlines
 With nothing learned about a kind, the limits are the only hint of how long it takes. A deadline more than 7 days away suggests no slower a job than a deadline of 7 days does, and the last check is still on the real deadline. A distant deadline still uses up checks, so a realistic one serves better. With 12 checks and no limit on the gaps, a new kind's first check is after 8 minutes for a deadline of 7 days, 15 for a year, and 49 for the longest Duration.
@@ -61,14 +108,18 @@ A plan of 10 checks takes about 0.2 ms, and one of 100,000 about a second. The p
 ## What's proved
 - A plan's checks strictly increase, keep the minimum and maximum gaps, end on the deadline, and are no more than the budget. No plan has more than 300,000.
 - A plan is refused only if no plan of 200,000 checks or fewer meets the limits, and always if the deadline is more than 200,000 maximum gaps away. The `furthest` deadline in a refusal is just that far, and is accepted with the same budget and gaps.
+- After a replan or a take-over, the new checks keep the gaps, end on the deadline, fit what's left of the budget, and are no more than 300,000. The first isn't before `now`, and is past the maximum gap only if it's due exactly `now`.
+- Given a valid time, a replan or a take-over is refused only if no 200,000 further checks or fewer meet the limits. Limits that allow no gap at all count as met by none. The `furthest` in such a refusal is as far as 200,000 checks reach, and is accepted.
+- Replanning keeps a job's kind, evidence, count of checks and latest check. If it's refused, or the job has been seen done, it changes nothing, and a job that's done is never refused. Taking over at time zero gives the Job that `start` does.
+- Whatever a job has been through, and whatever you report after a replan, you're never asked for a check before that replan's `now`, closer than its minimum gap to your latest check, or beyond its budget.
 - No call into the package panics or loops forever, whatever it has learned or read back. So any limits get a plan or a refusal.
-- Once a plan is past all of a kind's experience, its gaps never get shorter.
+- Once a plan is past all of a kind's experience, its gaps never get shorter. After a replan or a take-over, that's the gaps between the new checks.
 - For a given minimum gap, the timescale that's guessed for a new kind is the same for any deadline from 7 days on. That its checks follow from that guess is only tested.
-- A Job starts with the checks that `plan` returns. If you report each on time, you're asked for just those.
+- A Job starts with the checks that `plan` returns. If you report each on time, you're asked for just those. So it is with the new checks after a replan.
 - A report spends one check. It drops the planned checks that were due, or the next one if the budget has no room for it, and keeps the rest and the job's kind. A refused report changes nothing. Two accepted reports leave a Job the same in either order.
-- Whatever you report, a Job isn't given up on until it has been checked at or after its deadline, or its budget is spent.
-- However early or late you report, a Job keeps its next check within the gaps of the latest one, and asks for none once the budget is spent.
-- However late your checks are, a job that ends by the deadline is seen done, and its true duration is inside the span that's recorded.
+- Whatever you report, a Job isn't given up on until it has been checked at or after its deadline, or its budget is spent. After a replan, those are the new deadline and budget.
+- However early or late you report, a Job keeps its next check within the gaps of the latest one, and asks for none once the budget is spent. The one exception is a check that's due at the `now` of a replan or a take-over.
+- However late your checks are, a job that ends by the deadline is seen done, and its true duration is inside the span that's recorded. That holds after a replan too.
 - A finished job is recorded as a span, from its last "running" to its first "done", and never as a moment. Each bin gains the fraction of the span that it covers, to within a billionth of a job. A new bin's width is 1 ms or a 64th of its start, whichever is more, and no bin is wider than that. A job that was never seen done adds nothing to the finished ones.
 - Learning or forgetting one kind changes no other kind, and never the planner's `memory`.
 
@@ -76,17 +127,17 @@ A plan of 10 checks takes about 0.2 ms, and one of 100,000 about a second. The p
 - They assume that memory doesn't run out. A plan's size is proved, but the time and memory that it takes to make are only measured.
 - Gaps that never get shorter may all be equal, as they are when a limit or a large budget leaves no choice. That rule is about the plan: a late check lengthens one real gap and shortens the next.
 - Experience includes jobs that were given up on, and those that have all but faded. With the default memory, one job that ran to the deadline stays in it for about 1,700 more, and until then the proof says nothing about widening.
-- That a job is seen done assumes that each check is answered truthfully, and that none is early. That rule, and the one on giving up, assume a deadline under 18,000 years.
+- That a job is seen done assumes that each check is answered truthfully, and that none is early. That rule, and the one on giving up, assume a deadline under 18,000 years. After a replan, following the plan and being seen done assume that the job has had at most 2^55 checks.
 - Nothing stops you from finishing or recording the same job twice, and it then counts twice.
 
 ## What's checked at run time
-- Saved data is checked as it's read. It's refused if its bins are too wide or don't join up, a span is empty, or a job's planned checks are out of order or over its budget.
+- Saved data is checked as it's read. It's refused if its bins are too wide or don't join up, a span is empty, or a job's planned checks are out of order, over its budget, or before the time at which they were planned.
 - `Planner(memory)` panics in your own code unless `memory` is from 1 to 1,000,000.
 
 ## What's only tested
-- That the checks are well placed. On generated jobs and budgets of up to 13, a plan's lateness must be within 10% of a textbook table's, under a forecast and scoring that share no code with the package. It must also be within 10%, plus a bin's width, of a plan that knew the jobs' exact durations. The search alone is compared with such a table, and whole plans with a fixed interval and a fine grid.
+- That the checks are well placed. On generated jobs and budgets of up to 13, a plan's lateness must be within 10% of a textbook table's, under a forecast and scoring that share no code with the package. It must also be within 10%, plus a bin's width, of a plan that knew the jobs' exact durations. The search alone is compared with such a table, and whole plans with a fixed interval and a fine grid. Replanned checks must be within 10% of the table's too, for a job that was running at its latest check.
 - That the gaps really grow beyond experience. With loose limits each must be longer than the one before, and otherwise they must double as the wait grows fivefold, unless they're near the minimum or maximum gap.
 - The forecast, and `share_done_by`. For spans that start and end on the edges of bins, it must be within 0.001 of a model that has no histogram. It blurs other spans by up to a bin, so a little of a job can count as done just before it was last seen running.
 - That a faded job, or part of one, can't make all the jobs that were given up on look done.
 - That a check moves no further than the gaps require, after one that was early or late.
-- Following jobs that change speed, the reason that's given for a refusal, and that saved data reads back the same. A saved job of over 300,000 checks still opens.
+- Following jobs that change speed, the reason and the budget that are given in a refusal, and that saved data reads back the same, even a check that's past the maximum gap. A saved job of over 300,000 checks still opens, and one from before there was replanning can be replanned.
