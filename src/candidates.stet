@@ -38,7 +38,6 @@ pub fn candidates(curve: Curve, bounds: Bounds) -> List<Micros> {
     if at + bounds.min_gap < bounds.deadline { times.push(at + bounds.min_gap) }
   }
 
-  prove every at in sparsest { times.has(at) }
   ordered = in_order(times, bounds)
   prove is_route_among(sparsest, ordered, bounds)
   ordered

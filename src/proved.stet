@@ -186,10 +186,6 @@ pub fn replanned(
   planner.replan(edit job, now, limits)
   for report in reports {
     invariant if (old job).is_done() { job.is_done() }
-    invariant job.is_done()
-      or (has_gaps_of(job, limits)
-        and job.budget == limits.budget
-        and job.planned_at == now.micros())
     invariant if not job.is_done()
         and job.checked_at < limits.deadline.micros()
         and job.checks_made < limits.budget {

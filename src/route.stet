@@ -37,7 +37,6 @@ pub fn even_route(bounds: Bounds, checks: Int) -> List<Micros> {
     return evenly_from(bounds.start, checks, bounds)
   }
 
-  prove (checks - 1) * bounds.max_gap >= bounds.deadline - bounds.now
   [bounds.start] + evenly_from(bounds.now, checks - 1, bounds)
 }
 

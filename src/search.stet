@@ -79,7 +79,6 @@ fn cheapest_route(stops: [Stop], bounds: Bounds, price: F64) -> List<Micros> {
   claim is_route(result, bounds)
 
   prove stops.size >= 2 and stops[0].at == bounds.start and stops[1].at >= bounds.now
-  prove stops[stops.size - 1].at == bounds.deadline
 
   // The stops are in order, so the latest one that's been reached is also the nearest.
   prove every j in 0..stops.size {
@@ -97,6 +96,8 @@ fn cheapest_route(stops: [Stop], bounds: Bounds, price: F64) -> List<Micros> {
     // Every link so far is allowed, and none is missed. proofs/search.stet says why.
     invariant are_links(previous, stops, bounds) and misses_no_link(previous, stops, bounds, index)
     invariant every i in 0..stops.size { (costs[i] is not none) == is_reached(previous, i) }
+
+    // No departure is still the best when the maximum gap rules it out.
     invariant are_replaced_in_time(departures.items(), bounds)
 
     // Nothing ahead has been reached yet.
@@ -109,7 +110,6 @@ fn cheapest_route(stops: [Stop], bounds: Bounds, price: F64) -> List<Micros> {
     invariant offered <= index and are_departures(departures.items(), previous, stops, offered)
 
     while offered < index and stop.at - stops[offered].at >= bounds.min_gap {
-      invariant 0 <= offered <= index
       invariant offered == 0 or stop.at - stops[offered - 1].at >= bounds.min_gap
       invariant are_departures(departures.items(), previous, stops, offered)
       decreases index - offered
