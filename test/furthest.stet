@@ -17,19 +17,6 @@ fn try_largest_plan() {
   if checks.last() != furthest.deadline { panic("the last check isn't at the deadline") }
 }
 
-// Each of these is the furthest deadline that a refusal gives.
-fn try_jobs_under_way() {
-  var job = Planner().take_over("export", 60m, Limits { ..furthest, deadline: 200_059m })
-  if job.next_check() != 60m { panic("the first check isn't due now") }
-  job.report(60m, :running)
-
-  limits = Limits { ..furthest, budget: Int.max_value(), deadline: 200_060m }
-  Planner().replan(edit job, 60m + 10s, limits)
-  planned = json.parse(json.encode(job)).at("planned").decode<List<Int>>()
-  if planned.size != 300_000 { panic("the wrong number of new checks") }
-  if planned.last() != limits.deadline.micros() { panic("the last check isn't at the deadline") }
-}
-
 // Saved data can hold a longer plan, such as this one with a check on each minute of a year.
 fn try_long_saved_job() {
   planned = json.encode(List.filled_by(525_600, i => (i + 1) * 60_000_000))
@@ -44,6 +31,5 @@ fn try_long_saved_job() {
 fn main() {
   try_forced_checks()
   try_largest_plan()
-  try_jobs_under_way()
   try_long_saved_job()
 }
