@@ -1,13 +1,13 @@
 # Notes
 
 ## Open questions about the spec
-- Should a replan be accepted if its limits allow no gap at all, but its deadline is now and its maximum gap has passed? One check, now, would then need no gap. It's refused with `no_gap_allowed`, since the ticket keeps today's reasons in today's order.
+- Should a finish time that's exactly when the job was first seen done be trusted? It's set aside, since rule 4 and SPEC.md say that a job is never recorded as having finished at the moment it was noticed. A server that rounds its times, checked on the same round times, will lose a few true ones that way.
 
 ## Rules that must always hold
 1. My checks come strictly one after another, never closer than my minimum gap or further apart than my maximum. The one exception is that if the maximum gap has passed when I replan or take over a job, its check is due exactly then.
 2. I'm never asked to make more checks than my latest budget, which is for the job's whole life.
-3. Given a valid time, I'm refused only if no 200,000 further checks or fewer could meet my limits.
-4. A job is never recorded as having finished at the moment I noticed it. It counts evenly over the time since I last saw it running.
+3. Given a valid time, I'm refused only if no 200,000 further checks or fewer could meet my limits. Limits that allow no gap at all are refused even where a single check, due now, would need none.
+4. A job is never recorded as having finished at the moment I noticed it. Unless it has a finish time that can be trusted, it counts evenly over the time since I last saw it running.
 5. A job that I gave up on is never recorded as finished.
 6. Once a job has outlasted all experience, the gaps between my planned checks never get shorter.
 7. My checks go where they shorten the expected wait the most.
@@ -15,6 +15,8 @@
 9. Whatever limits I give, I get a plan or a refusal, and no plan has more than 300,000 checks.
 10. However often I replan, I'm never asked for a check before the time that I gave.
 11. Replanning never changes what's known about my job, and a refusal changes nothing at all.
+12. A finish time never changes whether my report is accepted, or how many checks I've spent.
+13. A job with no finish time, or one that's set aside, is planned and learned from my own checks alone.
 
 ## Other rules
 - A deadline ends the plan, and the last check falls exactly on it. Whether limits are refused never depends on what's been learned, so one slow job can never get later plans refused.
@@ -30,6 +32,9 @@
 - A plan may leave some of its budget unspent where the gaps leave no useful room. It spends at most 100,000 checks more than the maximum gap needs.
 - A job is taken to be running at its start, so "done" at time zero is refused. So is "done" at the same time as "running".
 - Reports may come in any order. A refused one changes nothing, and spends no check.
+- A finish time is trusted only if it's after the job was last seen running, and before it was first seen done. The job then counts as one job, all in the bin that holds that time.
+- Only the earliest finish time is considered, even if it's set aside and a later one could be trusted.
+- A finish time that comes with "running" is ignored.
 - A job that has counted 2^56 checks, as only edited saved data could say, refuses any more reports.
 - A late check drops the planned ones that it missed, and delays the next to keep the minimum gap, even past the deadline. It moves no others, so the real gap after it can be shorter than the one before. Rule 6 is about the planned times.
 - An early or extra check takes the place of the next planned one only if the budget has no room for both. The budget outranks the check at the deadline, so extra checks can end a job early.
