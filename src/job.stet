@@ -132,15 +132,20 @@ pub fn Job.is_done(self) -> Bool {
   @evidence.done_at is not none
 }
 
-// Reports a check that was made `elapsed` after the job's start.
-pub fn Job.report(edit self, elapsed: Duration, status: Status) fails BadReport {
+// Reports a check that was made `elapsed` after the job's start. With `:done`, `finished_at` is
+// when the server says that the job finished. With `:running`, it's ignored.
+pub fn Job.report(edit self, elapsed: Duration, status: Status, finished_at: Duration? = none)
+    fails BadReport {
   claim if succeeds { @counts_check(old self, elapsed.micros()) } else { identical(self, old self) }
   claim succeeds == ((old @evidence).allows(elapsed, status) and old @checks_made < 1 << 56)
   claim if succeeds { @evidence.follows(old @evidence, elapsed, status) }
+  claim if succeeds {
+    @evidence.keeps_earliest_finish(old @evidence, status, finished_at)
+  }
 
   at = Micros.of(elapsed.micros()) else fail :before_start
   if not @can_count_check() { fail :too_many_checks }
-  @evidence.report(elapsed, status)
+  @evidence.report(elapsed, status, finished_at)
   @spend_check(at)
 }
 

@@ -1,0 +1,110 @@
+// Passing on the finish time that a server gives with its "done".
+
+import json
+import pollplan { Evidence, Job, Planner, Status }
+import ./builds { usual }
+
+data Check { at: Duration, status: Status, finished_at: Duration? = none }
+
+fn running(at: Duration) -> Check { Check { at, status: :running } }
+
+fn done(at: Duration, finished_at: Duration? = none) -> Check {
+  Check { at, status: :done, finished_at }
+}
+
+fn job_after(checks: [Check]) -> Job {
+  var job = Planner().start("export", usual)
+  for check in checks { job.report(check.at, check.status, check.finished_at) }
+  job
+}
+
+test "a report with a finish time is still one check" {
+  job = job_after([running(100s), done(500s, 200s)])
+  expect job.checks_made == 2 and job.next_check() is none
+  expect job.evidence.last_running() == 100s and job.evidence.first_done() == 500s
+  expect job.evidence.finish_time() == 200s
+}
+
+test "a finish time at or before the last running check is set aside" {
+  job = job_after([running(100s), done(500s, each(100s, 90s, 0s, -5s))])
+  expect job.checks_made == 2 and job.evidence.finish_time() is none
+}
+
+test "a finish time at or after the first done check is set aside" {
+  job = job_after([running(100s), done(500s, each(500s, 500s + 1us, 1000h))])
+  expect job.checks_made == 2 and job.evidence.finish_time() is none
+}
+
+test "a finish time just inside the two checks is trusted" {
+  finish = each(100s + 1us, 500s - 1us)
+  expect job_after([running(100s), done(500s, finish)]).evidence.finish_time() == finish
+}
+
+test "a running check that's reported later sets a finish time aside" {
+  job = job_after([done(500s, 200s), running(300s)])
+  expect job.evidence.finish_time() is none
+  expect job == job_after([running(300s), done(500s, 200s)])
+}
+
+test "so does an earlier done check" {
+  plain = done(each(200s, 150s))
+  job = job_after([done(500s, 200s), plain])
+  expect job.evidence.finish_time() is none
+  expect job == job_after([plain, done(500s, 200s)])
+}
+
+test "the earliest finish time is kept, in any order of reports" {
+  checks = [done(500s, 220s), done(520s, 200s), done(510s)]
+  order = each([0, 1, 2], [0, 2, 1], [1, 0, 2], [1, 2, 0], [2, 0, 1], [2, 1, 0])
+  job = job_after(order.map(i => checks[i]))
+  expect job == job_after(checks) and job.checks_made == 3
+  expect job.evidence.first_done() == 500s and job.evidence.finish_time() == 200s
+}
+
+test "a later finish time doesn't stand in for an earliest that's set aside" {
+  untrusted = done(520s, each(90s, 0s, -5s))
+  job = job_after([running(100s), untrusted, done(500s, 200s)])
+  expect job.evidence.finish_time() is none
+  expect job == job_after([done(500s, 200s), untrusted, running(100s)])
+}
+
+test "a refused report leaves no finish time behind" {
+  var job = job_after([running(100s)])
+  expect job.report(80s, :done) fails :done_too_early
+  expect job.report(80s, :done, finished_at: 70s) fails :done_too_early
+  expect job == job_after([running(100s)])
+
+  job.report(500s, :done, finished_at: 200s)
+  expect job.evidence.finish_time() == 200s
+}
+
+test "a finish time that comes with a running check is ignored" {
+  guess = Check { ..running(100s), finished_at: 200s }
+  expect job_after([guess, done(500s)]) == job_after([running(100s), done(500s)])
+}
+
+test "a finish time survives saving, even one that's set aside" {
+  longest = (1 << 60) * 1us
+  job = job_after([running(100s), done(500s, each(200s, 90s, -5s, 600s, longest, -longest))])
+  expect json.decode<Job>(json.encode(job)) == job
+  expect json.decode<Evidence>(json.encode(job.evidence)) == job.evidence
+}
+
+const old_evidence = `{"running_at":100000000,"done_at":500000000}`
+
+const old_job = `{"kind":"export","evidence":`
+  + old_evidence
+  + `,"checks_made":2,"budget":12,"min_gap":1000000,"max_gap":3600000000,"checked_at":500000000,`
+  + `"planned":[639149748,1134325700,2014135123,3600000000],"planned_at":0}`
+
+test "what was saved before there were finish times opens with none, and saves as it was" {
+  job = json.decode<Job>(old_job)
+  expect job.evidence.finish_time() is none and json.encode(job) == old_job
+  expect json.decode<Evidence>(old_evidence) == job.evidence
+}
+
+test "saved evidence is refused if it has a finish time, but was never seen done" {
+  saved = `{"running_at":5,"done_at":9,"earliest_finish":7}`
+  expect json.decode<Evidence>(saved).finish_time() == 7us
+  expect json.try_decode<Evidence>(saved.replace(`"done_at":9,`, "")) is none
+}
