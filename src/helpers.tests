@@ -2,9 +2,13 @@ import ./evidence { Evidence }
 import ./histogram { Histogram }
 
 // A job that was seen running at one time, and done at a later one.
-pub fn finished(running_at: Duration, done_at: Duration) -> Evidence {
+pub fn finished(
+  running_at: Duration,
+  done_at: Duration,
+  finished_at: Duration? = none,
+) -> Evidence {
   var evidence = abandoned(running_at)
-  evidence.report(done_at, :done)
+  evidence.report(done_at, :done, finished_at)
   evidence
 }
 

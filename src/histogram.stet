@@ -49,14 +49,15 @@ pub fn Histogram.new() -> Histogram {
 pub fn Histogram.record(edit self, evidence: Evidence, memory: Memory) {
   claim @follows(old self, evidence, memory)
 
-  @cover(evidence.done_at else evidence.running_at)
+  @cover(evidence.finish_time()?.micros() else evidence.done_at else evidence.running_at)
 
   for i in 0..@bins.size { @bins[i] = updated(@bins[i], evidence, memory) }
 }
 
 // Says that this histogram is `before` with one more job in it.
 pub spec fn Histogram.follows(self, before: Histogram, evidence: Evidence, memory: Memory) -> Bool {
-  (@bins.last()?.end else 0) >= (evidence.done_at else evidence.running_at)
+  longest = evidence.finish_time()?.micros() else evidence.done_at else evidence.running_at
+  (@bins.last()?.end else 0) >= longest
     and @bins.size >= before.bins.size
     and every i, bin in @bins {
       earlier = before.bins.get(i) else Bin { start: bin.start, end: bin.end }
@@ -66,11 +67,11 @@ pub spec fn Histogram.follows(self, before: Histogram, evidence: Evidence, memor
 
 spec fn has_full_width(bin: Bin) -> Bool { bin.end - bin.start == max(1000, bin.start / 64) }
 
-// A job is never piled up where it was noticed, or anywhere else. If it was noticed at 64 s and
-// last seen running 10 s before, no bin gains more than a tenth of it.
+// A job with no finish time is never piled up where it was noticed, or anywhere else. If it was
+// noticed at 64 s and last seen running 10 s before, no bin gains more than a tenth of it.
 pub proof fn no_job_is_piled_up(now: Histogram, before: Histogram, seen: Evidence, memory: Memory) {
   require now.follows(before, seen, memory)
-  claim if seen.done_at is some(noticed) {
+  claim if seen.done_at is some(noticed) and seen.finish_time() is none {
     every i, bin in now.bins {
       gain = bin.finished - (before.bins.get(i)?.finished else 0)
       (gain - 1) * (noticed - seen.running_at) < one_job * max(1000, noticed / 64)
@@ -82,6 +83,11 @@ spec fn is_update(bin: Bin, earlier: Bin, evidence: Evidence, memory: Memory) ->
   finished = bin.finished - (earlier.finished - earlier.finished.ceil_div(memory))
   abandoned = bin.abandoned - (earlier.abandoned - earlier.abandoned.ceil_div(memory))
   if bin.start != earlier.start or bin.end != earlier.end { return false }
+
+  if evidence.finish_time() is some(finish) {
+    finished_here = bin.start < finish.micros() <= bin.end
+    return abandoned == 0 and finished == if finished_here { one_job } else { 0 }
+  }
 
   done_at = evidence.done_at else {
     was_last_seen_here = bin.start < evidence.running_at <= bin.end
@@ -136,7 +142,9 @@ fn updated(bin: Bin, evidence: Evidence, memory: Memory) -> Bin {
     abandoned: faded(bin.abandoned, memory),
   }
 
-  if evidence.done_at is some(done_at) {
+  if evidence.finish_time() is some(finish) {
+    if bin.start < finish.micros() <= bin.end { next.finished += one_job }
+  } else if evidence.done_at is some(done_at) {
     by_end = weight_up_to(bin.end, evidence.running_at, done_at)
     by_start = weight_up_to(bin.start, evidence.running_at, done_at)
     next.finished += by_end - by_start

@@ -19,6 +19,12 @@ test "a job that was noticed late isn't piled up at that moment" {
   expect one_job / 2 <= histogram.finished_between(10s, 60s) < one_job * 52 / 100
 }
 
+test "a job with a finish time goes whole into the bin that holds it" {
+  var histogram = Histogram()
+  histogram.record(finished(1ms, 9ms, each(3001us, 3500us, 4ms)), 100)
+  expect histogram.bins.map(bin => bin.finished) == [0, 0, 0, one_job]
+}
+
 test "an abandoned job isn't counted as finished" {
   var histogram = Histogram()
   histogram.record(abandoned(3ms), 100)

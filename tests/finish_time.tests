@@ -1,7 +1,7 @@
 // Passing on the finish time that a server gives with its "done".
 
 import json
-import pollplan { Evidence, Job, Planner, Status }
+import pollplan { Evidence, Job, Limits, Planner, Status }
 import ./builds { usual }
 
 data Check { at: Duration, status: Status, finished_at: Duration? = none }
@@ -18,6 +18,16 @@ fn job_after(checks: [Check]) -> Job {
   job
 }
 
+fn taught_by(jobs: [Job]) -> Planner {
+  var planner = Planner()
+  for job in jobs { planner.finish(job) }
+  planner
+}
+
+fn expect_share(planner: Planner, by: Duration, expected: F64) {
+  expect planner.share_done_by("export", by) is some(share) and (share - expected).abs() < 0.01
+}
+
 test "a report with a finish time is still one check" {
   job = job_after([running(100s), done(500s, 200s)])
   expect job.checks_made == 2 and job.next_check() is none
@@ -25,14 +35,66 @@ test "a report with a finish time is still one check" {
   expect job.evidence.finish_time() == 200s
 }
 
+test "a job is learned from its finish time, in place of the time between two checks" {
+  timed = taught_by([job_after([running(100s), done(500s, 200s)])])
+  expect_share(timed, 190s, 0.0)
+  expect_share(timed, 210s, 1.0)
+
+  plain = taught_by([job_after([running(100s), done(500s)])])
+  expect_share(plain, 190s, 0.225)
+  expect_share(plain, 210s, 0.275)
+}
+
+test "a job with a finish time counts as one job, and fades like any other" {
+  timed = job_after([running(100s), done(500s, 200s)])
+  planner = taught_by([timed, job_after([running(100s), done(500s)])])
+  expect_share(planner, 150s, 0.06)
+  expect_share(planner, 300s, 0.75)
+
+  var forgetful = Planner(2)
+  forgetful.finish(timed)
+  forgetful.finish(job_after([done(500s, 400s)]))
+  expect_share(forgetful, 300s, 1.0 / 3.0)
+}
+
+// How late the last 100 of 200 five-minute exports are noticed, with three checks each.
+fn mean_lateness(gives_finish_times: Bool) -> Duration {
+  var planner = Planner(), total = 0s
+  for i in 0..200 {
+    duration = (296 + i % 10) * 1s
+    var job = planner.start("export", Limits { ..usual, budget: 3 })
+    while job.next_check() is some(due) {
+      if due < duration {
+        job.report(due, :running)
+      } else {
+        job.report(due, :done, if gives_finish_times { duration } else { none })
+        if i >= 100 { total += due - duration }
+      }
+    }
+
+    expect job.is_done()
+    planner.finish(job)
+  }
+
+  total / 100
+}
+
+test "with finish times, three checks are enough to notice a job soon" {
+  expect mean_lateness(gives_finish_times: true) < 10s
+  expect mean_lateness(gives_finish_times: false).float_seconds().round() == 42.0
+}
+
 test "a finish time at or before the last running check is set aside" {
   job = job_after([running(100s), done(500s, each(100s, 90s, 0s, -5s))])
   expect job.checks_made == 2 and job.evidence.finish_time() is none
+  expect taught_by([job]) == taught_by([job_after([running(100s), done(500s)])])
+  expect_share(taught_by([job]), 300s, 0.5)
 }
 
 test "a finish time at or after the first done check is set aside" {
   job = job_after([running(100s), done(500s, each(500s, 500s + 1us, 1000h))])
   expect job.checks_made == 2 and job.evidence.finish_time() is none
+  expect taught_by([job]) == taught_by([job_after([running(100s), done(500s)])])
 }
 
 test "a finish time just inside the two checks is trusted" {
@@ -44,6 +106,8 @@ test "a running check that's reported later sets a finish time aside" {
   job = job_after([done(500s, 200s), running(300s)])
   expect job.evidence.finish_time() is none
   expect job == job_after([running(300s), done(500s, 200s)])
+  expect_share(taught_by([job]), 210s, 0.0)
+  expect_share(taught_by([job]), 400s, 0.5)
 }
 
 test "so does an earlier done check" {
@@ -90,6 +154,17 @@ test "a finish time survives saving, even one that's set aside" {
   expect json.decode<Evidence>(json.encode(job.evidence)) == job.evidence
 }
 
+test "a saved job, and evidence from a log, teach the same as the job" {
+  job = job_after([running(100s), done(500s, 200s)])
+  expect taught_by([json.decode<Job>(json.encode(job))]) == taught_by([job])
+
+  var planner = Planner(), seen = Evidence()
+  seen.report(100s, :running)
+  seen.report(500s, :done, finished_at: 200s)
+  planner.record("export", seen)
+  expect seen == job.evidence and planner == taught_by([job])
+}
+
 const old_evidence = `{"running_at":100000000,"done_at":500000000}`
 
 const old_job = `{"kind":"export","evidence":`
@@ -101,6 +176,7 @@ test "what was saved before there were finish times opens with none, and saves a
   job = json.decode<Job>(old_job)
   expect job.evidence.finish_time() is none and json.encode(job) == old_job
   expect json.decode<Evidence>(old_evidence) == job.evidence
+  expect_share(taught_by([job]), 300s, 0.5)
 }
 
 test "saved evidence is refused if it has a finish time, but was never seen done" {
