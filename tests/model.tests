@@ -68,8 +68,22 @@ pub fn Model.chances_of_running(self, times: [Int]) -> List<F64> {
 // end on their edges, so this is the first edge at or after a time.
 fn on_edge(at: Int) -> Int {
   var edge = 0
-  while edge < at { edge += max(1000, edge / 64) }
+  while edge < at { edge = next_edge(edge) }
   edge
+}
+
+fn next_edge(edge: Int) -> Int { edge + max(1000, edge / 64) }
+
+// What a job teaches, given the finish times that came with its "done". A model without bins has to
+// be told the one that holds a finish time.
+fn Span.given(self, finish_times: [Int]) -> Span {
+  earliest = finish_times.min() else return self
+  done_at = @done_at else return self
+  if earliest <= @running_at or earliest >= done_at { return self }
+
+  var start = 0
+  while next_edge(start) < earliest { start = next_edge(start) }
+  Span { running_at: start, done_at: next_edge(start) }
 }
 
 // Teaches a planner and a model the same few clusters of jobs, which take up to about `longest`.
@@ -84,12 +98,22 @@ pub fn taught(edit rng: random.Rng, longest: Int) -> (Planner, Model) {
       none
     }
 
-    var seen = Evidence()
+    var seen = Evidence(), finish_times = List<Int>()
     seen.report(running_at * 1us, :running)
-    if done_at is some(at) { seen.report(at * 1us, :done) }
+    if done_at is some(at) {
+      seen.report(at * 1us, :done)
+
+      // Some of these fall on a check, or outside the two.
+      for _ in 0..rng.below(3) {
+        finish = running_at + (at - running_at) * rng.between(-2, 12) / 10
+        seen.report(at * 1us, :done, finish * 1us)
+        finish_times.push(finish)
+      }
+    }
+
     for _ in 0..rng.between(1, 10) {
       planner.record("export", seen)
-      model.record(Span { running_at, done_at })
+      model.record(Span { running_at, done_at }.given(finish_times))
     }
   }
 

@@ -13,7 +13,8 @@ fn taught(edit rng: random.Rng, longest: Duration) -> Planner {
     to = longest * rng.between(1, 100) / 100
     var seen = Evidence()
     seen.report(to * rng.between(1, 99) / 100, :running)
-    if rng.chance(0.7) { seen.report(to, :done) }
+    finished_at: Duration? = if rng.chance(0.3) { to * rng.between(1, 99) / 100 } else { none }
+    if rng.chance(0.7) { seen.report(to, :done, finished_at) }
     for _ in 0..4.pow(rng.below(5)) { planner.record("export", seen) }
   }
 
