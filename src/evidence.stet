@@ -127,6 +127,9 @@ pub fn Evidence.finish_time(self) -> Duration? {
     result is none
   }
 
+  // No job is taken to have finished at the moment it was noticed.
+  claim result is none or result != @first_done()
+
   finish = try @earliest_finish
 
   // A server that gives the moment of the check may only be telling the time. To learn that would

@@ -79,6 +79,21 @@ pub proof fn no_job_is_piled_up(now: Histogram, before: Histogram, seen: Evidenc
   }
 }
 
+// However wrong a server's clock is, no bin gains from a job that my own checks rule out of it.
+pub proof fn no_job_is_learned_outside_its_checks(
+  now: Histogram,
+  before: Histogram,
+  seen: Evidence,
+  memory: Memory,
+) {
+  require now.follows(before, seen, memory)
+  claim every i, bin in now.bins {
+    if bin.finished > (before.bins.get(i)?.finished else 0) {
+      seen.done_at is some(noticed) and bin.end > seen.running_at and bin.start < noticed
+    }
+  }
+}
+
 spec fn is_update(bin: Bin, earlier: Bin, evidence: Evidence, memory: Memory) -> Bool {
   finished = bin.finished - (earlier.finished - earlier.finished.ceil_div(memory))
   abandoned = bin.abandoned - (earlier.abandoned - earlier.abandoned.ceil_div(memory))

@@ -2,7 +2,7 @@
 
 must terminate
 
-import ../pollplan { Job, Limits, Planner, Status }
+import ../pollplan { BadReport, Job, Limits, Planner, Status }
 import ./job as jobs { has_plan, progress_of }
 import ./progress { Progress }
 
@@ -136,7 +136,7 @@ fn poll(take job: Job, limits: Limits, duration: Duration, delays: [Duration]) -
 }
 
 // A check at any time at all. It has no status if it wasn't answered.
-pub data Report { at: Duration, status: Status? }
+pub data Report { at: Duration, status: Status?, finished_at: Duration? = none }
 
 // Whatever is reported, in whatever order, a job is only given up on once it has been checked at or
 // after its deadline, or its budget is spent.
@@ -216,6 +216,25 @@ pub fn is_order_ignored(job: Job, first: Report, second: Report) -> Bool {
   forward == backward
 }
 
+// A report is accepted or refused as it would be without its finish time, and for the same reason.
+// It leaves the same checks made, and the same still to come.
+pub fn are_checks_unaffected(job: Job, report: Report) -> Bool {
+  claim result
+
+  var timed = job, plain = job
+  refusal_of(edit timed, report) == refusal_of(edit plain, Report { ..report, finished_at: none })
+    and timed.checks_made == plain.checks_made
+    and timed.planned == plain.planned
+    and timed.next_check() == plain.next_check()
+    and timed.evidence.last_running() == plain.evidence.last_running()
+    and timed.evidence.first_done() == plain.evidence.first_done()
+}
+
+fn refusal_of(edit job: Job, report: Report) -> BadReport? {
+  make(edit job, report) catch reason { return reason }
+  none
+}
+
 // Says that a job has all the checks that it had before, but for those that are past or over
 // budget.
 spec fn keeps_all_it_can(job: Job, before: Job) -> Bool {
@@ -228,7 +247,7 @@ spec fn keeps_all_it_can(job: Job, before: Job) -> Bool {
 
 fn make(edit job: Job, report: Report) {
   status = report.status else return job.report_no_answer(report.at)
-  job.report(report.at, status)
+  job.report(report.at, status, report.finished_at)
 }
 
 spec fn has_gaps_of(job: Job, limits: Limits) -> Bool {

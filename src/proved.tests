@@ -22,6 +22,12 @@ expect is_order_ignored(
   Report { at: 40s, status: none },
 )
 
+expect are_checks_unaffected(Planner().start("export", usual), Report {
+  at: 20s,
+  status: :done,
+  finished_at: 15s,
+})
+
 test "a job that's replanned after its maximum gap is asked for a check then, and not before" {
   job = Planner().start("export", usual)
   expect checks_asked_for_next(Planner(), job, 50s, usual) == [50s, 1m]

@@ -132,6 +132,22 @@ test "a later finish time doesn't stand in for an earliest that's set aside" {
   expect job == job_after([done(500s, 200s), untrusted, running(100s)])
 }
 
+test "any reports teach just what plain ones do, unless a finish time reads back" (
+  reports: List<(u8, Status, i8?)>,
+) {
+  var timed = Evidence(), plain = Evidence()
+  for (seconds, status, finish) in reports {
+    at = Int(seconds) * 1s
+    timed.report(at, status, finish.map(given => Int(given) * 2s)) catch _ { continue }
+    plain.report(at, status)
+  }
+
+  var with_times = Planner(), without = Planner()
+  with_times.record("export", timed)
+  without.record("export", plain)
+  expect with_times == without or timed.finish_time() is not none
+}
+
 test "a refused report leaves no finish time behind" {
   var job = job_after([running(100s)])
   expect job.report(80s, :done) fails :done_too_early
