@@ -39,6 +39,8 @@ examples/wait.stet is the same loop with a real clock, and is the one to copy. e
 | `planner.replan(edit job, now, limits)` | Replaces the job's limits and its remaining checks, by what the planner knows today. Fails with `Impossible`, and then changes nothing. |
 | `job.next_check()` | Says when to check, or none if the job is done or out of checks. |
 | `job.report(elapsed, status)` | Takes `:running` or `:done`. Fails with `BadReport` if that contradicts an earlier report. |
+| `job.report(elapsed, :done, finished_at)` | The same, with the finish time that your server gives, or none. |
+| `job.evidence.finish_time()` | Returns the finish time that would be learned, or none. |
 | `job.report_no_answer(elapsed)` | Spends a check that got no status, and learns nothing from it. |
 | `planner.finish(job)` | Learns from the job, even if you gave up on it. Call it once for each job, at its real end. |
 | `planner.plan(kind, limits)` | Returns just the times, for a scheduler of your own. |
@@ -47,6 +49,40 @@ examples/wait.stet is the same loop with a real clock, and is the one to copy. e
 | `planner.kinds()`, `planner.forget(kind)` | List the kinds, and drop one. |
 
 The last check is at the `deadline`. Save a Planner or a Job with `json.encode`, and read it back with `json.decode`.
+
+## Finish times
+If your server says when the job finished, pass that with your "done". The planner then learns that time, to within a bin, in place of the whole span between two checks. With 3 checks a job, five-minute exports are noticed 8 seconds late after 100 of them, where without finish times it's 42.
+
+```stet
+import pollplan { Limits, Planner }
+
+fn main() {
+  limits = Limits { budget: 3, min_gap: 1s, max_gap: 1h, deadline: 1h }
+  var planner = Planner()
+  for duration in [298s, 303s, 300s] {
+    var job = planner.start("export", limits)
+    while job.next_check() is some(due) {
+      if due < duration {
+        job.report(due, :running)
+      } else {
+        // A real client takes this from its server's answer.
+        job.report(due, :done, finished_at: duration)
+      }
+    }
+
+    planner.finish(job)
+    if job.evidence.finish_time() is some(at) { Console.print("learned that it took {at}") }
+  }
+}
+```
+
+That's examples/finish_time.stet. An Evidence's `report` takes `finished_at` too. It counts from the job's start, like every other time. If your server also says when the job began, subtract that from its finish, so that both come from one clock.
+
+The report is still one check, and is accepted or refused just as a plain "done" is. `last_running()` and `first_done()` still mean your own checks. But a server's clock can be off, so **a finish time is set aside** if it's:
+- at or before the time when the job was last seen running, or its start
+- at or after the time when the job was first seen done. One that's exactly then may only be the server telling the time, and a job is never recorded as having finished at the moment it was noticed.
+
+`finish_time()` is then none, and the job is learned as it would be without one. That's judged by all of the job's reports, in whatever order they came. If several give finish times, only the earliest is considered, even if it's set aside. A plain "done" doesn't erase it, and one that comes with `:running` is ignored.
 
 ## Replanning
 A job keeps to the checks that it started with until you replan it. That spends no check, so do it whenever the plan may be stale:
@@ -101,9 +137,9 @@ The deadline can be at most 200,000 maximum gaps away, which is nearly 139 days 
 A plan may spend 100,000 checks more than the maximum gap needs, so the largest has 300,000. Over a range of gaps and kinds of job, that took up to about 10 seconds and 430 MB to make.
 
 ## How it works
-A job's duration lies between its last "running" and its first "done", so it's spread evenly over that span in a histogram, whose bins are 1 ms or about 1.6% wide. A job that was never seen done counts only as having lasted at least that long. Dynamic programming then picks the checks with the least expected wait, allowing a small chance that the next job is unlike all the others. Beyond all experience, and for a new kind, the gaps widen as in exponential backoff.
+A job's duration lies between its last "running" and its first "done", so it's spread evenly over that span in a histogram, whose bins are 1 ms or about 1.6% wide. A job with a finish time goes whole into the bin that holds it. A job that was never seen done counts only as having lasted at least that long. Dynamic programming then picks the checks with the least expected wait, allowing a small chance that the next job is unlike all the others. Beyond all experience, and for a new kind, the gaps widen as in exponential backoff.
 
-A plan of 10 checks takes about 0.2 ms, and one of 100,000 about a second. The planner never spends a check just to learn, so with a budget of three or four its picture stays coarse. With a budget of two, it can notice quick jobs later than if it had learned nothing.
+A plan of 10 checks takes about 0.2 ms, and one of 100,000 about a second. The planner never spends a check just to learn, so with a budget of three or four its picture stays coarse, unless you pass finish times. With a budget of two, it can notice quick jobs later than if it had learned nothing.
 
 ## What's proved
 - A plan's checks strictly increase, keep the minimum and maximum gaps, end on the deadline, and are no more than the budget. No plan has more than 300,000.
@@ -116,11 +152,14 @@ A plan of 10 checks takes about 0.2 ms, and one of 100,000 about a second. The p
 - Once a plan is past all of a kind's experience, its gaps never get shorter. After a replan or a take-over, that's the gaps between the new checks.
 - For a given minimum gap, the timescale that's guessed for a new kind is the same for any deadline from 7 days on. That its checks follow from that guess is only tested.
 - A Job starts with the checks that `plan` returns. If you report each on time, you're asked for just those. So it is with the new checks after a replan.
-- A report spends one check. It drops the planned checks that were due, or the next one if the budget has no room for it, and keeps the rest and the job's kind. A refused report changes nothing. Two accepted reports leave a Job the same in either order.
+- A report spends one check. It drops the planned checks that were due, or the next one if the budget has no room for it, and keeps the rest and the job's kind. A refused report changes nothing. Two accepted reports leave a Job the same in either order, whatever finish times they give.
+- A finish time never changes whether a report is accepted, why it's refused, the checks made or still to come, or when the job was last seen running and first seen done.
+- The finish time that reads back is the earliest that came with an accepted "done", if that's after the last "running" and before the first "done". Otherwise it's none.
 - Whatever you report, a Job isn't given up on until it has been checked at or after its deadline, or its budget is spent. After a replan, those are the new deadline and budget.
 - However early or late you report, a Job keeps its next check within the gaps of the latest one, and asks for none once the budget is spent. The one exception is a check that's due at the `now` of a replan or a take-over.
-- However late your checks are, a job that ends by the deadline is seen done, and its true duration is inside the span that's recorded. That holds after a replan too.
-- A finished job is recorded as a span, from its last "running" to its first "done", and never as a moment. Each bin gains the fraction of the span that it covers, to within a billionth of a job. A new bin's width is 1 ms or a 64th of its start, whichever is more, and no bin is wider than that. A job that was never seen done adds nothing to the finished ones.
+- However late your checks are, a job that ends by the deadline is seen done, and its true duration is between its last "running" and its first "done". That holds after a replan too.
+- A job whose finish time reads back adds one job to the bin that holds that time, and nothing to any other. The earlier jobs fade as usual. Whatever a server says, no bin gains from a job unless it overlaps the span between your own checks.
+- Any other finished job is recorded as a span, from its last "running" to its first "done", and never as a moment. Each bin gains the fraction of the span that it covers, to within a billionth of a job. A new bin's width is 1 ms or a 64th of its start, whichever is more, and no bin is wider than that. A job that was never seen done adds nothing to the finished ones.
 - Learning or forgetting one kind changes no other kind, and never the planner's `memory`.
 
 ### Where the proofs stop
@@ -128,16 +167,19 @@ A plan of 10 checks takes about 0.2 ms, and one of 100,000 about a second. The p
 - Gaps that never get shorter may all be equal, as they are when a limit or a large budget leaves no choice. That rule is about the plan: a late check lengthens one real gap and shortens the next.
 - Experience includes jobs that were given up on, and those that have all but faded. With the default memory, one job that ran to the deadline stays in it for about 1,700 more, and until then the proof says nothing about widening.
 - That a job is seen done assumes that each check is answered truthfully, and that none is early. That rule, and the one on giving up, assume a deadline under 18,000 years. After a replan, following the plan and being seen done assume that the job has had at most 2^55 checks.
+- A wrong finish time that falls between your two checks can't be told from a true one, and is learned. One just before the first "done" may share a bin with it.
 - Nothing stops you from finishing or recording the same job twice, and it then counts twice.
 
 ## What's checked at run time
-- Saved data is checked as it's read. It's refused if its bins are too wide or don't join up, a span is empty, or a job's planned checks are out of order, over its budget, or before the time at which they were planned.
+- Saved data is checked as it's read. It's refused if its bins are too wide or don't join up, a span is empty, a job that was never seen done has a finish time, or a job's planned checks are out of order, over its budget, or before the time at which they were planned.
 - `Planner(memory)` panics in your own code unless `memory` is from 1 to 1,000,000.
 
 ## What's only tested
 - That the checks are well placed. On generated jobs and budgets of up to 13, a plan's lateness must be within 10% of a textbook table's, under a forecast and scoring that share no code with the package. It must also be within 10%, plus a bin's width, of a plan that knew the jobs' exact durations. The search alone is compared with such a table, and whole plans with a fixed interval and a fine grid. Replanned checks must be within 10% of the table's too, for a job that was running at its latest check.
 - That the gaps really grow beyond experience. With loose limits each must be longer than the one before, and otherwise they must double as the wait grows fivefold, unless they're near the minimum or maximum gap.
-- The forecast, and `share_done_by`. For spans that start and end on the edges of bins, it must be within 0.001 of a model that has no histogram. It blurs other spans by up to a bin, so a little of a job can count as done just before it was last seen running.
+- The forecast, and `share_done_by`. For spans that start and end on the edges of bins, it must be within 0.001 of a model that has no histogram. It blurs other spans, and finish times, by up to a bin, so a little of a job can count as done just before it was last seen running.
+- That a job whose finish time is set aside leaves exactly the same planner as one with none. The proof allows each bin a billionth of a job.
+- That finish times shorten the wait, and that they survive saving. Jobs and evidence from before there were finish times open with none.
 - That a faded job, or part of one, can't make all the jobs that were given up on look done.
 - That a check moves no further than the gaps require, after one that was early or late.
 - Following jobs that change speed, the reason and the budget that are given in a refusal, and that saved data reads back the same, even a check that's past the maximum gap. A saved job of over 300,000 checks still opens, and one from before there was replanning can be replanned.
