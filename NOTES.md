@@ -32,9 +32,6 @@
 - A plan may leave some of its budget unspent where the gaps leave no useful room. It spends at most 100,000 checks more than the maximum gap needs.
 - A job is taken to be running at its start, so "done" at time zero is refused. So is "done" at the same time as "running".
 - Reports may come in any order. A refused one changes nothing, and spends no check.
-- A finish time is trusted only if it's after the job was last seen running, and before it was first seen done. The job then counts as one job, all in the bin that holds that time.
-- Only the earliest finish time is considered, even if it's set aside and a later one could be trusted.
-- A finish time that comes with "running" is ignored.
 - A job that has counted 2^56 checks, as only edited saved data could say, refuses any more reports.
 - A late check drops the planned ones that it missed, and delays the next to keep the minimum gap, even past the deadline. It moves no others, so the real gap after it can be shorter than the one before. Rule 6 is about the planned times.
 - An early or extra check takes the place of the next planned one only if the budget has no room for both. The budget outranks the check at the deadline, so extra checks can end a job early.

@@ -82,7 +82,7 @@ The report is still one check, and is accepted or refused just as a plain "done"
 - at or before the time when the job was last seen running, or its start
 - at or after the time when the job was first seen done. One that's exactly then may only be the server telling the time, and a job is never recorded as having finished at the moment it was noticed.
 
-`finish_time()` is then none, and the job is learned as it would be without one. That's judged by all of the job's reports, in whatever order they came. If several give finish times, only the earliest is considered, even if it's set aside. A plain "done" doesn't erase it, and one that comes with `:running` is ignored.
+`finish_time()` is then none, and the job is learned as it would be without one. That's judged by all of the job's reports, in whatever order they came. If several give finish times, only the earliest is considered, even if it's set aside. A plain "done" doesn't erase it. A finish time that comes with `:running` is ignored.
 
 ## Replanning
 A job keeps to the checks that it started with until you replan it. That spends no check, so do it whenever the plan may be stale:
