@@ -54,7 +54,7 @@ The last check is at the `deadline`. Save a Planner or a Job with `json.encode`,
 If your server says when the job finished, pass that with your "done". The planner then learns that time, to within a bin, in place of the whole span between two checks. With 3 checks a job, five-minute exports are noticed 8 seconds late after 100 of them, where without finish times it's 42.
 
 ```stet
-import pollplan { Limits, Planner }
+import you/pollplan { Limits, Planner }
 
 fn main() {
   limits = Limits { budget: 3, min_gap: 1s, max_gap: 1h, deadline: 1h }
@@ -139,36 +139,49 @@ A plan may spend 100,000 checks more than the maximum gap needs, so the largest 
 ## How it works
 A job's duration lies between its last "running" and its first "done", so it's spread evenly over that span in a histogram, whose bins are 1 ms or about 1.6% wide. A job with a finish time goes whole into the bin that holds it. A job that was never seen done counts only as having lasted at least that long. Dynamic programming then picks the checks with the least expected wait, allowing a small chance that the next job is unlike all the others. Beyond all experience, and for a new kind, the gaps widen as in exponential backoff.
 
-A plan of 10 checks takes about 0.2 ms, and one of 100,000 about a second. The planner never spends a check just to learn, so with a budget of three or four its picture stays coarse, unless you pass finish times. With a budget of two, it can notice quick jobs later than if it had learned nothing.
+A plan of 10 checks takes about 0.2 ms, and one of 100,000 about a second. The planner never spends a check just to learn, so with a budget of three or four its picture stays coarse, unless you pass finish times. It can even notice quick jobs later than if it had learned nothing. That happens with a budget of two, and with larger budgets if the deadline is distant.
 
 ## What's proved
-- A plan's checks strictly increase, keep the minimum and maximum gaps, end on the deadline, and are no more than the budget. No plan has more than 300,000.
-- A plan is refused only if no plan of 200,000 checks or fewer meets the limits, and always if the deadline is more than 200,000 maximum gaps away. The `furthest` deadline in a refusal is just that far, and is accepted with the same budget and gaps.
-- After a replan or a take-over, the new checks keep the gaps, end on the deadline, fit what's left of the budget, and are no more than 300,000. The first isn't before `now`, and is past the maximum gap only if it's due exactly `now`.
-- Given a valid time, a replan or a take-over is refused only if no 200,000 further checks or fewer meet the limits. Limits that allow no gap at all count as met by none. The `furthest` in such a refusal is as far as 200,000 checks reach, and is accepted.
-- Replanning keeps a job's kind, evidence, count of checks and latest check. If it's refused, or the job has been seen done, it changes nothing, and a job that's done is never refused. Taking over at time zero gives the Job that `start` does.
-- Whatever a job has been through, and whatever you report after a replan, you're never asked for a check before that replan's `now`, closer than its minimum gap to your latest check, or beyond its budget.
-- No call into the package panics or loops forever, whatever it has learned or read back. So any limits get a plan or a refusal.
-- Once a plan is past all of a kind's experience, its gaps never get shorter. After a replan or a take-over, that's the gaps between the new checks.
-- For a given minimum gap, the timescale that's guessed for a new kind is the same for any deadline from 7 days on. That its checks follow from that guess is only tested.
-- A Job starts with the checks that `plan` returns. If you report each on time, you're asked for just those. So it is with the new checks after a replan.
-- A report spends one check. It drops the planned checks that were due, or the next one if the budget has no room for it, and keeps the rest and the job's kind. A refused report changes nothing. Two accepted reports leave a Job the same in either order, whatever finish times they give.
+No call into the package panics or loops forever, whatever it has learned or read back. So any limits get a plan or a refusal.
+
+### Plans
+These hold for `plan` and `start`, and for the new checks after a replan or a take-over.
+- The checks strictly increase, keep the minimum and maximum gaps, and end on the deadline. They fit what's left of the budget, and there are at most 300,000.
+- The first new check is never before `now`. If the maximum gap has already passed, it's due exactly `now`, which is the one exception to the gaps.
+- You're refused only if `now` is too early, the limits allow no gap at all, or no plan of 200,000 checks or fewer meets them.
+- A deadline that takes over 200,000 checks to reach is always refused. The `furthest` in a refusal is as far as 200,000 reach, and is accepted with the same budget and gaps.
+- Once the checks are later than all the jobs that a kind remembers, the gaps between them never get shorter.
+- With nothing learned, a deadline beyond 7 days gives the same guess at a job's length as one of 7 days. That the checks follow from that guess is only tested.
+
+### Following a job
+- If you report each check on time, you're asked for just the planned ones.
+- Whatever you report, the next check keeps the gaps from your latest one, with that one exception. It's never before the `now` of the last accepted replan, or beyond the budget.
+- Whatever you report, a job isn't given up on until it has been checked at or after its deadline, or its budget is spent. After a replan, those are the new deadline and budget.
+- A job that ends by the deadline is seen done, however late your checks are, so long as each is answered truthfully and none is early or extra. Its true duration is between its last "running" and its first "done".
+- A report spends one check. It drops only the planned checks that were due, or the next one if the budget has no room for it. A refused report changes nothing.
+- Two accepted reports leave a job the same in either order, whatever finish times they give.
+- Replanning keeps a job's kind, evidence, count of checks and latest check. A refused replan changes nothing. Replanning a job that's been seen done changes nothing either, and is never refused.
+- Taking over at time zero gives the same job as `start`.
+
+### Finish times
 - A finish time never changes whether a report is accepted, why it's refused, the checks made or still to come, or when the job was last seen running and first seen done.
-- The finish time that reads back is the earliest that came with an accepted "done", if that's after the last "running" and before the first "done". Otherwise it's none.
-- Whatever you report, a Job isn't given up on until it has been checked at or after its deadline, or its budget is spent. After a replan, those are the new deadline and budget.
-- However early or late you report, a Job keeps its next check within the gaps of the latest one, and asks for none once the budget is spent. The one exception is a check that's due at the `now` of a replan or a take-over.
-- However late your checks are, a job that ends by the deadline is seen done, and its true duration is between its last "running" and its first "done". That holds after a replan too.
-- A job whose finish time reads back adds one job to the bin that holds that time, and nothing to any other. The earlier jobs fade as usual. Whatever a server says, no bin gains from a job unless it overlaps the span between your own checks.
-- Any other finished job is recorded as a span, from its last "running" to its first "done", and never as a moment. Each bin gains the fraction of the span that it covers, to within a billionth of a job. A new bin's width is 1 ms or a 64th of its start, whichever is more, and no bin is wider than that. A job that was never seen done adds nothing to the finished ones.
-- Learning or forgetting one kind changes no other kind, and never the planner's `memory`.
+- `finish_time()` returns the earliest that came with an accepted "done", if that's after the last "running" and before the first "done". Otherwise it's none.
+
+### Learning
+- A job whose `finish_time()` isn't none counts as one job, all in the bin that holds that time.
+- Any other job that was seen done is spread evenly from its last "running" to its first "done", to within a billionth of a job in each bin. It's never recorded as a moment.
+- Whatever a server says, a job is never counted as done in a bin that's wholly before its last "running" or after its first "done". One that was never seen done is counted as done in no bin.
+- No bin is wider than 1 ms or a 64th of its start, whichever is more.
+- Each job that's learned fades the earlier ones of its kind by one part in `memory`. Learning or forgetting one kind changes no other kind, and never `memory`.
 
 ### Where the proofs stop
-- They assume that memory doesn't run out. A plan's size is proved, but the time and memory that it takes to make are only measured.
+- The rules on learning are about what goes into the bins. What a plan or `share_done_by` makes of the bins is only tested, and nothing proves that learning shortens the wait. Both assume that jobs that were given up on ended like those that were watched longer, even if only one was.
+- The 7-day rule ends once a kind has learned its first job. After that, a distant deadline with a small budget can put off the first check further. With 3 checks and a deadline of a year, one-minute jobs are noticed 6 hours late at first, and 25 hours late from then on.
+- A wrong finish time that falls between your two checks can't be told from a true one, and is learned. That includes one from a server that only tells the time, if it's a moment before your "done". With a small budget, even times that are cut to the whole second can do worse than none.
 - Gaps that never get shorter may all be equal, as they are when a limit or a large budget leaves no choice. That rule is about the plan: a late check lengthens one real gap and shortens the next.
-- Experience includes jobs that were given up on, and those that have all but faded. With the default memory, one job that ran to the deadline stays in it for about 1,700 more, and until then the proof says nothing about widening.
-- That a job is seen done assumes that each check is answered truthfully, and that none is early. That rule, and the one on giving up, assume a deadline under 18,000 years. After a replan, following the plan and being seen done assume that the job has had at most 2^55 checks.
-- A wrong finish time that falls between your two checks can't be told from a true one, and is learned. One just before the first "done" may share a bin with it.
-- Nothing stops you from finishing or recording the same job twice, and it then counts twice.
+- A kind remembers jobs that were given up on, and those that have all but faded. With the default memory, one job that ran to the deadline is remembered for about 1,700 more, and until then the proof says nothing about widening.
+- Nothing notices a repeat. A job that's finished or recorded twice counts twice, and a check that's reported twice spends two.
+- The proofs assume that memory doesn't run out. A plan's size is proved, but the time and memory that it takes to make are only measured. Some also assume a deadline under 18,000 years, and at most 2^55 checks made.
 
 ## What's checked at run time
 - Saved data is checked as it's read. It's refused if its bins are too wide or don't join up, a span is empty, a job that was never seen done has a finish time, or a job's planned checks are out of order, over its budget, or before the time at which they were planned.
@@ -177,7 +190,7 @@ A plan of 10 checks takes about 0.2 ms, and one of 100,000 about a second. The p
 ## What's only tested
 - That the checks are well placed. On generated jobs and budgets of up to 13, a plan's lateness must be within 10% of a textbook table's, under a forecast and scoring that share no code with the package. It must also be within 10%, plus a bin's width, of a plan that knew the jobs' exact durations. The search alone is compared with such a table, and whole plans with a fixed interval and a fine grid. Replanned checks must be within 10% of the table's too, for a job that was running at its latest check.
 - That the gaps really grow beyond experience. With loose limits each must be longer than the one before, and otherwise they must double as the wait grows fivefold, unless they're near the minimum or maximum gap.
-- The forecast, and `share_done_by`. For spans that start and end on the edges of bins, it must be within 0.001 of a model that has no histogram. It blurs other spans, and finish times, by up to a bin, so a little of a job can count as done just before it was last seen running.
+- The forecast, and `share_done_by`. For spans that start and end on the edges of bins, it must be within 0.001 of a model that has no histogram. It blurs other spans, and finish times, by up to a bin, so even most of a job can count as done up to a bin before it was last seen running.
 - That a job whose finish time is set aside leaves exactly the same planner as one with none. The proof allows each bin a billionth of a job.
 - That finish times shorten the wait, and that they survive saving. Jobs and evidence from before there were finish times open with none.
 - That a faded job, or part of one, can't make all the jobs that were given up on look done.
