@@ -33,3 +33,33 @@ All of it was through callers that aren't committed.
 - **Size:** plans of 300,000 checks took under 7 s and about 430 MB, with flat, sharp and empty histograms. Reporting all 300,000 took about 10 s more.
 - **Saving:** odd kinds (empty, NUL, quotes, two spellings of "é"), 3,000 kinds in 103 MB, a job of 300,000 checks, and the most extreme finish times all read back. A job cut short at any byte was refused, and so were a job read as a planner and each edit that README.md says is refused.
 - **Whole runs:** jobs that get quicker, one that times out among good ones, a replan after an unanswered check, and a late check near the deadline.
+
+## 2027-01-06, at 1045d7c
+This second review looked where the first didn't. I found two bugs, both in where the checks go. Neither breaks a limit. Unless it says otherwise, the planner is a default one, each check is on time, and there are no finish times.
+
+### Bugs, worst first
+1. **One old job that has all but faded puts off the checks by hours, for a kind whose jobs were given up on.**
+   - **Input:** Record one job that was running at 19 h and done at 20 h. Then run and finish 1,000 of that kind that take 11, 12 and so on to 60 minutes, over and over, with a budget of 12, gaps of 1 s to 24 h and a deadline of 10 minutes. They all time out. Now raise the deadline to 24 h, and plan.
+   - **Right answer:** Nearly the plan that you get without the old job. That has checks at 15, 23, 35 and 53 minutes, and notices those jobs **9 minutes** late on average. NOTES.md says that a job that has faded to a tenth "speaks for at most a tenth of all the jobs". This one has faded to 0.00004, which is also what `share_done_by` gives for 24 h.
+   - **What it did:** The first check is at 3.8 h, and nine of the twelve come after 20 h. The jobs are noticed **3.2 hours** late. Extending a timed-out job by `replan`, with 12 more checks, gives 3.4 hours. If every second one of the 1,000 is done in a minute instead, the slow ones are noticed 93 minutes late, against 8. It's as bad after 1,300 jobs as after 500, and gone after 1,600.
+2. **When the minimum gap is close to the maximum, a plan can notice jobs twice as late as it need.**
+   - **Input:** Record 100 jobs that were running at 370 s and done at 390 s. Plan with a budget of 13, gaps of 90 to 100 s and a deadline of 1,200 s.
+   - **Right answer:** One about as good as checks at 100, 200, 300 and 390 s, and then every 90 s. That meets the limits, and notices such jobs **10 s** late on average. Rule 7 in NOTES.md asks for the least wait, and README.md holds budgets of up to 13 to within 10% of a table's.
+   - **What it did:** It checks every 100 s, which is **20 s** late, and leaves a check unspent. A budget of 100 gives the same plan. This isn't the blur of a bin: by the package's own forecast, the two plans are 20.4 and 13.7 s late.
+   - **Another input:** Record spans of 255 to 276, 371 to 384 and 476 to 482 s in turn, 100 times. Plan with a budget of 13, gaps of 85 to 103 s and a deadline of 826 s. By its own forecast the plan is 22.2 s late, where checks at 95, 190, 287, 390, 485, 570, 655, 740 and 826 s are 13.2 s late.
+   - It's rare: see "Placement" below.
+
+### Gaps that could hurt a user, for the owner to decide
+Unless it says otherwise, the budget is 12, the gaps are 1 second to an hour, and the deadline is an hour.
+
+1. **A large batch teaches only its slowest jobs.** They're finished last, and fade the rest. Start 1,000 jobs together that take from 10 to 600 s, evenly, and finish each as it's seen done. The first batch is noticed 96 s late, and the next ones 124, 56 and 98 s. After six batches the share done by 5 minutes is 0.008, where the truth is 0.49. Finishing them in a random order gives 33 s, and a memory of 10,000 gives 29 s. README.md doesn't say that `memory` should be well above a batch's size.
+2. **Replanning a batch from its first jobs to finish, as README.md advises, made it later in each of six trials.** The first to finish are the quickest, and those still running teach nothing. Start 100 jobs of a new kind that take from 303 to 600 s, and replan the rest whenever one is finished. They're noticed 199 s late, against 132 s with no replanning. For a mix of 20 s and 8 minutes, it's 114 s against 71 s.
+3. **With a small budget, one failed check is costly.** After 200 five-minute jobs with finish times and a budget of 3, the next is noticed 4 s late. If that check gets no answer, it's 16 minutes, with or without a replan.
+4. **Equal gaps don't suit a real clock.** Take both gaps as 10 s, a deadline of 100 s and a budget of 100. If each check is 1 ms late, every replan is refused. If each is 1 ms early, so is every replan, and an eleventh check is asked for 10 s past the deadline.
+
+### What else I tried
+All of it was through callers that aren't committed.
+- **Placement:** 3,872 random plans against a table of my own, which may check at any whole second. They had up to 12 clusters of jobs, a memory of a million, tight gaps, and up to 59 checks more than the maximum gap needs. Four were over 10% later than the table's, which led to bug 2.
+- **Old saves:** planners and running jobs that five earlier commits wrote, back to 42103fe, all open today. Each planner is saved again byte for byte, and each job can be replanned and finished with a finish time.
+- **Slow calls:** examples/wait.stet, with status calls that take up to twice its deadline. No report was refused in 3,600 jobs.
+- **Whole runs:** jobs that get 10 s slower after their finish times were learned, which takes at most three jobs to follow, and 50 jobs that were dropped early after 100 good ones, which hardly moves the plan.
