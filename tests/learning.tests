@@ -2,6 +2,7 @@
 
 import pollplan { Limits, Planner }
 import random
+import ./polling { lateness_of, polled }
 
 const limits = Limits { budget: 8, min_gap: 1s, max_gap: 30m, deadline: 30m }
 
@@ -9,23 +10,9 @@ const limits = Limits { budget: 8, min_gap: 1s, max_gap: 30m, deadline: 30m }
 fn mean_lateness(edit planner: Planner, durations: [Duration]) -> Duration {
   var total = 0s
   for duration in durations {
-    var job = planner.start("export", limits)
-    while job.next_check() is some(due) {
-      job.report(due, if due >= duration { :done } else { :running })
-    }
-
+    job = polled(planner, limits, duration)
     if job.evidence.first_done() is some(noticed) { total += noticed - duration }
     planner.finish(job)
-  }
-
-  total / durations.size
-}
-
-// The same, for a plan that never changes.
-fn lateness_of(checks: [Duration], durations: [Duration]) -> Duration {
-  var total = 0s
-  for duration in durations {
-    total += (checks.first_where(due => due >= duration) else panic("it's in time")) - duration
   }
 
   total / durations.size
