@@ -1,6 +1,7 @@
 // A job that has all but faded hardly changes how late the others are noticed.
 
 import pollplan { Evidence, Limits, Planner }
+import random
 import /src/helpers { abandoned, finished }
 import ./builds { checks_to_come }
 import ./polling { lateness_of, polled }
@@ -45,4 +46,54 @@ test "a faded job doesn't put off the checks if only half of the others timed ou
   checks = taught(finished(19h, 20h), 1000, mixed).plan("export", patient)
   expect lateness_of(checks, slow) < 12m
   expect lateness_of(checks, [1m]) < 2s
+}
+
+// How many seconds late these checks notice jobs like this one, on average. If it was given up on,
+// then half of them take over twice as long as it was watched, a tenth over ten times, and so on up
+// to the deadline.
+fn lateness_like(seen: Evidence, checks: [Duration]) -> F64 {
+  from = seen.last_running().float_seconds()
+  var total = 0.0, start = from
+  for due in checks.map(due => due.float_seconds()).filter(due => due > from) {
+    if seen.first_done()?.float_seconds() is some(to) {
+      end = min(due, to)
+      if start < end {
+        total += (end - start) / (to - from) * (due - (start + end) / 2.0)
+      }
+    } else {
+      total += from * (due / start - 1.0 - (due / start).ln())
+    }
+
+    start = due
+  }
+
+  total
+}
+
+// This uses no forecast, so it would also notice a mistake that the model shares.
+test "any job that has all but faded hardly changes how late the others are noticed" (seed: u32) {
+  var rng = random.new(seed), others = List<Evidence>()
+  timeout = rng.between(1, 10.pow(rng.between(1, 5))) * 1s
+  others.grow_by(rng.between(1, 3), abandoned(timeout))
+  for _ in 0..rng.below(3) {
+    others.push(finished(timeout / rng.between(4, 20), timeout / rng.between(1, 3)))
+  }
+
+  memory = rng.between(20, 50)
+  var with_old = Planner(memory), without = Planner(memory)
+  long = timeout * rng.between(1, 10.pow(rng.between(1, 3))) / 10
+  old_jobs = [abandoned(long), finished(long / 2, long), finished(0s, long * 2, long)]
+  with_old.record("export", old_jobs[rng.below(3)])
+
+  // These fade the old job to between a ten-thousandth and a millionth.
+  for i in 0..memory * rng.between(10, 13) {
+    with_old.record("export", others[i % others.size])
+    without.record("export", others[i % others.size])
+  }
+
+  deadline = timeout * rng.between(2, 150)
+  limits = Limits { budget: rng.between(4, 30), min_gap: 0s, max_gap: deadline, deadline }
+  (checks, expected) = (with_old.plan("export", limits), without.plan("export", limits))
+  expect others.sum(seen => lateness_like(seen, checks))
+    <= 1.05 * others.sum(seen => lateness_like(seen, expected))
 }

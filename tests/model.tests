@@ -45,20 +45,43 @@ fn Model.share_done_by(self, at: Int) -> F64 {
   (done + boost * @finished_between(from, at)) / @job_count()
 }
 
+// A share of the jobs that was abandoned at some time, and that no later job stands for.
+data Lost { at: Int, share: F64 }
+
+// The jobs that are still being watched stand for a share of at most their weight.
+fn Model.losses(self) -> List<Lost> {
+  var times = @spans.filter(span => span.done_at is none).map(span => span.running_at).sorted()
+  times.dedup()
+
+  var losses = List<Lost>()
+  for at in times {
+    abandoned_later = @spans.filter(span => span.done_at is none and span.running_at > at)
+    watched = @finished_between(at, Int.max_value()) + abandoned_later.sum(span => span.weight)
+    share = 1.0 - @share_done_by(at) - losses.sum(lost => lost.share) - watched
+    if share > 0.0 { losses.push(Lost { at, share }) }
+  }
+
+  losses
+}
+
 // The times at which the share that's done can bend, in order.
 pub fn Model.corners(self) -> List<Int> {
   @spans.flat_map(span => [span.running_at, span.done_at else span.running_at]).sorted()
 }
 
 // What a plan should expect. After n jobs, the next has one chance in n + 1 of being a surprise.
-// Surprises, and the jobs that outlast all experience, thin out as 1 / time.
+// Surprises, and the abandoned jobs that no later job stands for, thin out as 1 / time.
 pub fn Model.chances_of_running(self, times: [Int]) -> List<F64> {
-  experience = @corners().last() else panic("the model has been taught")
+  losses = @losses()
   var median = 0
-  while median < experience and @share_done_by(median) < 0.5 { median = on_edge(median + 1) }
+  while @share_done_by(median) + losses.filter(lost => lost.at <= median).sum(lost => lost.share)
+      < 0.5 {
+    median = next_edge(median)
+  }
 
   times.map(at => {
-    like_the_rest = (1.0 - @share_done_by(at)) * F64(experience) / F64(max(at, experience))
+    thinned = losses.sum(lost => lost.share * (1.0 - F64(lost.at) / F64(max(at, lost.at))))
+    like_the_rest = 1.0 - @share_done_by(at) - thinned
     surprise = F64(median) / F64(median + at)
     (@job_count() * like_the_rest + surprise) / (@job_count() + 1.0)
   })
@@ -133,6 +156,7 @@ test "the model gives the answers that were worked out by hand" {
   model.record(Span { running_at: 40, done_at: 60 })
   model.record(Span { running_at: 35, done_at: none })
   expect model.share_done_by(60).to_fixed(3) == "0.500"
+  expect model.losses() == [Lost { at: 35, share: 0.5 }]
 }
 
 test "the share that's done agrees with the model" (seed: u32) {
