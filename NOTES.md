@@ -17,6 +17,7 @@
 11. Replanning never changes what's known about my job, and a refusal changes nothing at all.
 12. A finish time never changes whether my report is accepted, or how many checks I've spent.
 13. A job with no finish time, or one that's set aside, is planned and learned from my own checks alone.
+14. A job that has all but faded hardly changes how late the others are noticed, even if they were all given up on.
 
 ## Other rules
 - A deadline ends the plan, and the last check falls exactly on it. Whether limits are refused never depends on what's been learned, so one slow job can never get later plans refused.
@@ -37,6 +38,6 @@
 - An early or extra check takes the place of the next planned one only if the budget has no room for both. The budget outranks the check at the deadline, so extra checks can end a job early.
 - No check is spent just to learn, however small the budget.
 - A job that's finished twice counts twice.
-- A job that was given up on is expected to be like those that were watched longer. But a job that has faded to a tenth, or a tenth of one's span, speaks for at most a tenth of all the jobs.
+- A job that was given up on is expected to be like those that were watched longer. But a job that has faded to a tenth, or a tenth of one's span, speaks for at most a tenth of all the jobs. A plan expects the rest to finish at any time after they were given up on, though `share_done_by` never counts them as done.
 - A job with no answered check teaches nothing, and doesn't fade the earlier ones.
 - Experience fades with each new job of the same kind, and not with time. Kinds are compared by their exact text.

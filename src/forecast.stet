@@ -39,16 +39,47 @@ pub fn learned(histogram: Histogram) -> Curve {
   Curve { points }
 }
 
+// The chance that a job like the earlier ones is running at the end of a bin. `witnessed` is the
+// part of that chance that the jobs in the later bins speak for.
+data Outlook { at: Edge, running: F64, witnessed: F64 }
+
+// Like `learned`, but the abandoned jobs that no later job speaks for are expected to finish too.
+// They thin out as 1 / time from when they were abandoned, however long some faded job ran.
+fn outlooks(histogram: Histogram) -> List<Outlook> {
+  var found = List<Outlook>(), witnessed = 1.0, unwitnessed = 0.0
+  var unaccounted = total_weight(histogram)
+  for bin in histogram.bins {
+    if unaccounted <= 0 { break }
+
+    witnessed *= 1.0 - F64(bin.finished) / F64(unaccounted)
+    unwitnessed *= F64(bin.start) / F64(bin.end)
+    running = witnessed + unwitnessed
+
+    // If only a tenth of a job is left, it speaks for at most a tenth of all the jobs.
+    unaccounted -= bin.finished + bin.abandoned
+    spoken_for = min(witnessed, F64(unaccounted) / F64(one_job))
+    unwitnessed += witnessed - spoken_for
+    witnessed = spoken_for
+    found.push(Outlook { at: bin.end, running, witnessed })
+  }
+
+  found
+}
+
 // What a plan should expect up to its deadline. After n jobs, the next has one chance in n + 1 of
 // being unlike them all. Without that, a plan would leave no checks for a slow or a quick surprise.
 pub fn forecast(histogram: Histogram, bounds: Bounds) -> Curve {
-  known = learned(histogram)
+  known = outlooks(histogram)
   surprise = 1.0 / (F64(total_weight(histogram)) / F64(one_job) + 1.0)
   scale = F64(typical_duration(known, bounds))
 
+  var points: List<Point> = [Point { at: 0, running: 1.0 }]
+  for outlook in known {
+    points.push(Point { at: outlook.at, running: outlook.running })
+  }
+
   // Both the abandoned jobs here and the surprise below thin out as 1 / time. The best gaps for
   // that grow by a constant factor, which is the usual exponential backoff.
-  var points = copy known.points
   last = points[points.size - 1]
   var edge = last.at
   while edge < bounds.deadline {
@@ -74,20 +105,16 @@ fn total_weight(histogram: Histogram) -> i128 {
 
 const furthest_hint = 7 * 24h
 
-// The median, or as far toward it as jobs have been watched. With no experience, the limits are the
-// only hint of what timescale the caller has in mind, and a deadline counts only up to
-// `furthest_hint`.
-fn typical_duration(known: Curve, bounds: Bounds) -> Edge {
-  if known.points.size == 1 {
-    return max(bounds.min_gap, min(bounds.deadline, furthest_hint.micros()) / 1000)
-  }
-
-  known.points.first_where(point => point.running <= 0.5)?.at
-    else known.points[known.points.size - 1].at
+// The median, if the jobs that no later one speaks for are cut off where they were abandoned. With
+// no experience, the limits are the only hint of what timescale the caller has in mind, and a
+// deadline counts only up to `furthest_hint`.
+fn typical_duration(known: [Outlook], bounds: Bounds) -> Edge {
+  known.first_where(outlook => outlook.witnessed <= 0.5)?.at
+    else max(bounds.min_gap, min(bounds.deadline, furthest_hint.micros()) / 1000)
 }
 
 // A far deadline says that the caller is patient, and not that the job is slow.
-pub proof fn patience_suggests_no_slower_a_job(known: Curve, far: Bounds, week: Bounds) {
+pub proof fn patience_suggests_no_slower_a_job(known: [Outlook], far: Bounds, week: Bounds) {
   require far.min_gap == week.min_gap, far.deadline > week.deadline
   require week.deadline == (7 * 24h).micros()
   claim typical_duration(known, far) == typical_duration(known, week)

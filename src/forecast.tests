@@ -43,6 +43,22 @@ test "abandoned jobs are expected to finish some time after all experience" {
   expect curve.is_near(60ms, 1.0) and curve.is_near(120ms, 0.5) and curve.is_near(600ms, 0.1)
 }
 
+test "the abandoned jobs that a faded job doesn't speak for thin out from when they were abandoned" {
+  var histogram = histogram_of([finished(900ms, 901ms)])
+  histogram.record(abandoned(60ms), 2)  // This fades the long job to a half.
+  for _ in 0..999 { histogram.record(abandoned(60ms), 1_000_000) }
+
+  curve = forecast(histogram, an_hour())
+  expect curve.is_near(60ms, 1.0) and curve.is_near(120ms, 0.75) and curve.is_near(600ms, 0.55)
+  expect curve.is_near(1s, 0.03)
+}
+
+test "a faded job doesn't set the timescale of a surprise" {
+  var histogram = histogram_of([finished(19h, 20h)])
+  for _ in 0..1000 { histogram.record(abandoned(60ms), 100) }
+  expect typical_duration(outlooks(histogram), an_hour()) == 60_000
+}
+
 test "any forecast falls from 1, never reaches 0, and covers the deadline" (jobs: List<Evidence>) {
   histogram = histogram_of(jobs)
   points = forecast(histogram, an_hour()).points
