@@ -139,6 +139,56 @@ test "a quiet stretch between two clusters is crossed by maximum gaps" {
   expect_near_best(3389063232, 1.03)
 }
 
+// The start, and each later multiple of `unit` that some run of allowed gaps ends on.
+fn reachable_times(bounds: Bounds, unit: Int) -> List<Micros> {
+  var times: List<Micros> = [bounds.start]
+  for gaps in 1..=bounds.most {
+    first = max(bounds.start + gaps * bounds.min_gap, max(bounds.now, times[times.size - 1] + unit))
+    last = min(bounds.start + gaps * bounds.max_gap, bounds.deadline)
+    for at in first..last + 1 by unit { times.push(Micros(at)) }
+  }
+
+  times
+}
+
+test "with tight gaps, a plan or a replan is close to the best among all reachable times" (
+  seed: u32,
+) {
+  // Each time is a whole number of units. The gaps differ by from half of the maximum to a
+  // 100,000th.
+  var rng = random.new(seed), jobs = List<Evidence>()
+  unit = rng.between(1000, 1_000_000) * 1us
+  slack = rng.between(1, 10.pow(rng.between(1, 2)))
+  min_gap = rng.between(100, 10.pow(rng.between(2, 5))) * unit
+  later_checks = rng.between(1, 5.pow(rng.between(1, 3)))
+
+  // Half of the jobs have been checked, and half are planned once the minimum gap has passed.
+  checked_at = rng.below(2) * rng.below(1000) * unit
+  first = checked_at + min_gap + rng.between(0, slack) * unit
+  now = if rng.chance(0.5) { first } else { checked_at }
+  limits = Limits {
+    budget: 1 + later_checks + [0, 1, 100][rng.below(3)],
+    min_gap,
+    max_gap: min_gap + slack * unit,
+    deadline: first + later_checks * min_gap + rng.between(0, later_checks * slack) * unit,
+  }
+
+  for _ in 0..rng.between(1, 5) {
+    running_at = limits.deadline * rng.between(1, 1000) / 1000
+    jobs.grow_by(
+      rng.between(5, 20),
+      finished(running_at, running_at + min_gap / rng.between(1, 50)),
+    )
+  }
+
+  bounds = limits.bounds(Progress { now, checked_at: Micros(checked_at.micros()) })
+  histogram = histogram_of(jobs)
+  curve = forecast(histogram, bounds)
+  best = best_route(reachable_times(bounds, unit.micros()), curve, bounds)
+  expect expected_wait(plan_route(histogram, bounds), curve)
+    <= expected_wait(best, curve) + F64(bounds.max_gap) / 100.0
+}
+
 test "widening leaves a plan's wait no worse" (seed: u32) {
   (histogram, limits) = random_case(seed)
   curve = forecast(histogram, limits.bounds())

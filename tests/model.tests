@@ -95,7 +95,7 @@ fn on_edge(at: Int) -> Int {
   edge
 }
 
-fn next_edge(edge: Int) -> Int { edge + max(1000, edge / 64) }
+pub fn next_edge(edge: Int) -> Int { edge + max(1000, edge / 64) }
 
 // What a job teaches, given the finish times that came with its "done". A model without bins has to
 // be told the one that holds a finish time.
