@@ -10,7 +10,7 @@
 4. A job is never recorded as having finished at the moment I noticed it. Unless it has a finish time that can be trusted, it counts evenly over the time since I last saw it running.
 5. A job that I gave up on is never recorded as finished.
 6. Once a job has outlasted all experience, the gaps between my planned checks never get shorter.
-7. My checks go where they shorten the expected wait the most.
+7. My checks go where they shorten the expected wait the most, however close my minimum gap is to my maximum.
 8. My job isn't given up on before its deadline while its budget has a check left.
 9. Whatever limits I give, I get a plan or a refusal, and no plan has more than 300,000 checks.
 10. However often I replan, I'm never asked for a check before the time that I gave.

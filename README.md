@@ -175,7 +175,7 @@ These hold for `plan` and `start`, and for the new checks after a replan or a ta
 - Each job that's learned fades the earlier ones of its kind by one part in `memory`. Learning or forgetting one kind changes no other kind, and never `memory`.
 
 ### Where the proofs stop
-- The rules on learning are about what goes into the bins. What a plan or `share_done_by` makes of the bins is only tested, and nothing proves that learning shortens the wait. Both assume that jobs that were given up on ended like those that were watched longer, even if only one was.
+- The rules on learning are about what goes into the bins. What a plan or `share_done_by` makes of the bins is only tested, and nothing proves that learning shortens the wait. Both assume that jobs that were given up on ended like those that were watched longer, even if only one was. Faded jobs count for what's left of them: if they add up to a tenth of a job, they speak for at most a tenth of all the jobs.
 - The 7-day rule ends once a kind has learned its first job. After that, a distant deadline with a small budget can put off the first check further. With 3 checks and a deadline of a year, one-minute jobs are noticed 6 hours late at first, and 25 hours late from then on.
 - A wrong finish time that falls between your two checks can't be told from a true one, and is learned. That includes one from a server that only tells the time, if it's a moment before your "done". With a small budget, even times that are cut to the whole second can do worse than none.
 - Gaps that never get shorter may all be equal, as they are when a limit or a large budget leaves no choice. That rule is about the plan: a late check lengthens one real gap and shortens the next.
@@ -189,10 +189,12 @@ These hold for `plan` and `start`, and for the new checks after a replan or a ta
 
 ## What's only tested
 - That the checks are well placed. On generated jobs and budgets of up to 13, a plan's lateness must be within 10% of a textbook table's, under a forecast and scoring that share no code with the package. It must also be within 10%, plus a bin's width, of a plan that knew the jobs' exact durations. The search alone is compared with such a table, and whole plans with a fixed interval and a fine grid. Replanned checks must be within 10% of the table's too, for a job that was running at its latest check.
+- That tight gaps are no obstacle. With a minimum gap of at least half the maximum, and up to 126 checks to the deadline, a plan or a replan must be within 1% of a gap of the best that the search finds among all the times that it could reach. Longer plans are tried with jobs that end in their first 20 gaps.
 - That the gaps really grow beyond experience. With loose limits each must be longer than the one before, and otherwise they must double as the wait grows fivefold, unless they're near the minimum or maximum gap.
 - The forecast, and `share_done_by`. For spans that start and end on the edges of bins, it must be within 0.001 of a model that has no histogram. It blurs other spans, and finish times, by up to a bin, so even most of a job can count as done up to a bin before it was last seen running.
 - That a job whose finish time is set aside leaves exactly the same planner as one with none. The proof allows each bin a billionth of a job.
 - That finish times shorten the wait, and that they survive saving. Jobs and evidence from before there were finish times open with none.
 - That a faded job, or part of one, can't make all the jobs that were given up on look done.
+- That a job that has faded to a ten-thousandth makes the others at most 5% later, even if they were all given up on. It's tried with jobs up to 100 times as long as they were watched.
 - That a check moves no further than the gaps require, after one that was early or late.
 - Following jobs that change speed, the reason and the budget that are given in a refusal, and that saved data reads back the same, even a check that's past the maximum gap. A saved job of over 300,000 checks still opens, and one from before there was replanning can be replanned.

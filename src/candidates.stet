@@ -12,6 +12,12 @@ const candidates_per_check = 8
 const extra_candidates = 256
 const max_gap_runs = 16
 
+// Tight gaps are tried in steps of this part of the maximum, which is about half of a bin at first.
+const steps_per_gap = 128
+
+// After this many gaps a bin is two gaps wide, so it matters little just where the checks fall.
+const mixed_gaps = 128
+
 pub fn candidates(curve: Curve, bounds: Bounds) -> List<Micros> {
   claim are_candidates(result, bounds)
 
@@ -38,6 +44,9 @@ pub fn candidates(curve: Curve, bounds: Bounds) -> List<Micros> {
     if at + bounds.min_gap < bounds.deadline { times.push(at + bounds.min_gap) }
   }
 
+  // If the gaps are loose, each of those times has many others at an allowed gap from it.
+  if bounds.min_gap < bounds.max_gap <= 3 * bounds.min_gap { times += for_tight_gaps(bounds) }
+
   ordered = in_order(times, bounds)
   prove is_route_among(sparsest, ordered, bounds)
   ordered
@@ -57,6 +66,45 @@ fn in_order(take times: List<Micros>, bounds: Bounds) -> List<Micros> {
   times.sort()
   times.dedup()
   [bounds.start] + times + [bounds.deadline]
+}
+
+// Times that are made of allowed gaps, so that they link up however tight those are. Any route can
+// be followed along them for `mixed_gaps` checks, with each a little later at worst, and then
+// brought to the deadline with no extra check.
+fn for_tight_gaps(bounds: Bounds) -> List<Micros> {
+  require bounds.min_gap < bounds.max_gap
+
+  // A route that has put its checks as late as it can ends with a run of minimum gaps.
+  var times = List.filled_by(bounds.most, i => Micros(bounds.deadline - i * bounds.min_gap))
+
+  // In any order, gaps add up to some minimum ones, some maximum ones and one that's between. Each
+  // minimum gap shifts the later times by the slack, until they've come round by a whole gap.
+  slack = bounds.max_gap - bounds.min_gap
+  step = bounds.max_gap.ceil_div(steps_per_gap)
+  shifts = min(bounds.max_gap.ceil_div(slack), mixed_gaps)
+  earliest = run_of(bounds.start + bounds.min_gap, bounds.min_gap, shifts, bounds)
+  for from in earliest {
+    for first in from..from + slack by step {
+      times += run_of(first, bounds.max_gap, mixed_gaps, bounds)
+    }
+  }
+
+  // All of those runs can join the last one, so no other has to go on toward the deadline.
+  if earliest.last() is some(from) { times += run_of(from, bounds.max_gap, bounds.most, bounds) }
+  times
+}
+
+// Up to this many times, each a gap after the last, and all before the deadline.
+fn run_of(first: Int, gap: Micros, count: Int, bounds: Bounds) -> List<Micros> {
+  require first >= 0, gap >= 1
+
+  var times = List<Micros>()
+  for at in first..bounds.deadline by gap {
+    if times.size >= count { break }
+    times.push(Micros(at))
+  }
+
+  times
 }
 
 // A part of the curve, and how many checks it deserves compared with the others.

@@ -32,6 +32,20 @@ fn try_far_deadline() {
   }
 }
 
+// The fourth check can come before 400 seconds only if a check is added on the way to the deadline.
+fn try_tight_gaps() {
+  var planner = Planner(), evidence = Evidence()
+  evidence.report(370s, :running)
+  evidence.report(390s, :done)
+  for _ in 0..100 { planner.record("export", evidence) }
+
+  limits = Limits { budget: Int.max_value(), min_gap: 98s, max_gap: 100s, deadline: 200_000 * 100s }
+  noticed = planner.plan("export", limits).first_where(due => due >= 390s) else panic("no check")
+  if noticed > 395s {
+    panic("a job is noticed late, with tight gaps and the furthest deadline")
+  }
+}
+
 fn main() {
   var planner = Planner()
   for seconds in 1..=10_000 {
@@ -47,4 +61,5 @@ fn main() {
   try_limits(planner, Limits { ..unlimited, min_gap: 1s, max_gap: 1m }, 86_400)
   try_limits(planner, Limits { ..unlimited, max_gap: 500ms }, 172_800)
   try_far_deadline()
+  try_tight_gaps()
 }
