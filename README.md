@@ -33,7 +33,7 @@ examples/wait.stet is the same loop with a real clock, and is the one to copy. e
 ## Calls
 | Call | What it does |
 |-|-|
-| `Planner(memory = 100)` | Makes a planner that reflects roughly the last `memory` jobs of each kind. |
+| `Planner(memory = 100)` | Makes a planner that reflects roughly the last `memory` jobs of each kind. Make `memory` at least three times your largest batch of one kind, or a batch teaches mostly its slowest jobs. |
 | `planner.start(kind, limits)` | Plans a job's checks, and returns a Job. Fails with `Impossible` if no plan of 200,000 checks or fewer meets the limits. |
 | `planner.take_over(kind, now, limits)` | Like `start`, for a job that began `now` ago and that you haven't checked yet. |
 | `planner.replan(edit job, now, limits)` | Replaces the job's limits and its remaining checks, by what the planner knows today. Fails with `Impossible`, and then changes nothing. |
@@ -49,6 +49,11 @@ examples/wait.stet is the same loop with a real clock, and is the one to copy. e
 | `planner.kinds()`, `planner.forget(kind)` | List the kinds, and drop one. |
 
 The last check is at the `deadline`. Save a Planner or a Job with `json.encode`, and read it back with `json.decode`.
+
+## Choosing the memory
+**Make `memory` at least three times your largest batch of one kind.** If you start 1,000 exports together, use `Planner(3000)`.
+
+A batch's slowest jobs are finished last, and each one fades those before it. The planner can't tell that from jobs that are getting slower. So with too short a memory it forgets the quick ones, and checks too late for them next time. Take batches of 1,000 jobs, of 10 seconds to 10 minutes, with 12 checks each. With the default memory, the first batch is noticed 96 seconds late and the second 123, and the planner ends up saying that 1% are done by five minutes, when half are. With a memory of 3,000, each batch after the first is under 35 seconds late.
 
 ## Finish times
 If your server says when the job finished, pass that with your "done". The planner then learns that time, to within a bin, in place of the whole span between two checks. With 3 checks a job, five-minute exports are noticed 8 seconds late after 100 of them, where without finish times it's 42.

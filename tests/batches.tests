@@ -1,0 +1,43 @@
+// What the README says of jobs that start together.
+
+import pollplan { Job, Planner }
+import ./builds { usual }
+
+data Pending { job: Job, duration: Duration }
+
+// Starts these jobs together, and finishes each as it's seen done. Returns how late they were
+// noticed on average.
+fn run_batch(edit planner: Planner, durations: [Duration]) -> Duration {
+  new_job = planner.start("export", usual)
+  var batch = durations.map(duration => Pending { job: new_job, duration }), total = 0s
+  while batch.filter_map(pending => pending.job.next_check()).min() is some(now) {
+    for edit pending in batch {
+      if pending.job.next_check() != now { continue }
+      pending.job.report(now, if now >= pending.duration { :done } else { :running })
+      if pending.job.is_done() {
+        planner.finish(pending.job)
+        total += now - pending.duration
+      }
+    }
+
+    batch.retain(pending => not pending.job.is_done())
+  }
+
+  total / durations.size
+}
+
+const large_batch = List.filled_by(1000, i => 10s + 590s * i / 999)
+
+test "with a memory of three batches, each batch after the first is noticed soon" {
+  var planner = Planner(3000)
+  _ = run_batch(edit planner, large_batch)
+  for _ in 0..5 { expect run_batch(edit planner, large_batch) < 35s }
+  expect planner.share_done_by("export", 300s) is some(share) and 0.42 <= share <= 0.5
+}
+
+test "a batch that's much larger than the memory teaches only its slowest jobs" {
+  var planner = Planner(), lateness = List<Duration>()
+  for _ in 0..6 { lateness.push(run_batch(edit planner, large_batch)) }
+  expect lateness[1] > lateness[0]
+  expect planner.share_done_by("export", 300s)?.to_fixed(3) == "0.009"
+}
