@@ -1,7 +1,7 @@
 # Notes
 
 ## Open questions about the spec
-- Should a finish time that's exactly when the job was first seen done be trusted? It's set aside, since rule 4 and SPEC.md say that a job is never recorded as having finished at the moment it was noticed. A server that rounds its times, checked on the same round times, will lose a few true ones that way.
+None.
 
 ## Rules that must always hold
 1. My checks come strictly one after another, never closer than my minimum gap or further apart than my maximum. The one exception is that if the maximum gap has passed when I replan or take over a job, its check is due exactly then.

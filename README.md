@@ -70,7 +70,7 @@ fn main() {
       if due < duration {
         job.report(due, :running)
       } else {
-        // A real client takes this from its server's answer.
+        // A real client takes this from its server, and adds the most that it can be early by.
         job.report(due, :done, finished_at: duration)
       }
     }
@@ -82,6 +82,8 @@ fn main() {
 ```
 
 That's examples/finish_time.stet. An Evidence's `report` takes `finished_at` too. It counts from the job's start, like every other time. If your server also says when the job began, subtract that from its finish, so that both come from one clock.
+
+**If your server's finish time can be early, add the most that it can be early by.** If it drops the fraction of a second, pass its time plus `1s`. Otherwise the planner learns to check just before the jobs really end, which can be far worse than having no finish times. With 3 checks, jobs of just over a minute are noticed 216 seconds late with whole seconds, 25 with no finish times, and 1 with the second added. The limit is that a time that this carries to or past your "done" is set aside, as below.
 
 The report is still one check, and is accepted or refused just as a plain "done" is. `last_running()` and `first_done()` still mean your own checks. But a server's clock can be off, so **a finish time is set aside** if it's:
 - at or before the time when the job was last seen running, or its start
@@ -182,7 +184,7 @@ These hold for `plan` and `start`, and for the new checks after a replan or a ta
 ### Where the proofs stop
 - The rules on learning are about what goes into the bins. What a plan or `share_done_by` makes of the bins is only tested, and nothing proves that learning shortens the wait. Both assume that jobs that were given up on ended like those that were watched longer, even if only one was. Faded jobs count for what's left of them: if they add up to a tenth of a job, they speak for at most a tenth of all the jobs.
 - The 7-day rule ends once a kind has learned its first job. After that, a distant deadline with a small budget can put off the first check further. With 3 checks and a deadline of a year, one-minute jobs are noticed 6 hours late at first, and 25 hours late from then on.
-- A wrong finish time that falls between your two checks can't be told from a true one, and is learned. That includes one from a server that only tells the time, if it's a moment before your "done". With a small budget, even times that are cut to the whole second can do worse than none.
+- A wrong finish time that falls between your two checks can't be told from a true one, and is learned. That includes one from a server that only tells the time, if it's a moment before your "done". It also includes one that's cut to the whole second, so add to those as "Finish times" says.
 - Gaps that never get shorter may all be equal, as they are when a limit or a large budget leaves no choice. That rule is about the plan: a late check lengthens one real gap and shortens the next.
 - A kind remembers jobs that were given up on, and those that have all but faded. With the default memory, one job that ran to the deadline is remembered for about 1,700 more, and until then the proof says nothing about widening.
 - Nothing notices a repeat. A job that's finished or recorded twice counts twice, and a check that's reported twice spends two.

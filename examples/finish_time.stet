@@ -11,7 +11,7 @@ fn main() {
       if due < duration {
         job.report(due, :running)
       } else {
-        // A real client takes this from its server's answer.
+        // A real client takes this from its server, and adds the most that it can be early by.
         job.report(due, :done, finished_at: duration)
       }
     }

@@ -84,6 +84,33 @@ test "with finish times, three checks are enough to notice a job soon" {
   expect mean_lateness(gives_finish_times: false).float_seconds().round() == 42.0
 }
 
+// How late the last 100 of 400 exports are noticed, with three checks each. They take from 60.05 to
+// 60.95 seconds, and all come with this finish time.
+fn lateness_when_told(finished_at: Duration?) -> Duration {
+  var planner = Planner(), total = 0s
+  for i in 0..400 {
+    duration = 60_050ms + i % 10 * 100ms
+    var job = planner.start("export", Limits { ..usual, budget: 3 })
+    while job.next_check() is some(due) {
+      job.report(due, if due < duration { :running } else { :done }, finished_at)
+    }
+
+    if i >= 300 {
+      total += (job.evidence.first_done() else panic("it's in time")) - duration
+    }
+
+    planner.finish(job)
+  }
+
+  total / 100
+}
+
+test "finish times in whole seconds are worse than none, until a second is added" {
+  expect lateness_when_told(60s).float_seconds().round() == 216.0
+  expect lateness_when_told(none).float_seconds().round() == 25.0
+  expect lateness_when_told(61s) < 1.5s
+}
+
 test "a finish time at or before the last running check is set aside" {
   job = job_after([running(100s), done(500s, each(100s, 90s, 0s, -5s))])
   expect job.checks_made == 2 and job.evidence.finish_time() is none
