@@ -92,11 +92,12 @@ The report is still one check, and is accepted or refused just as a plain "done"
 `finish_time()` is then none, and the job is learned as it would be without one. That's judged by all of the job's reports, in whatever order they came. If several give finish times, only the earliest is considered, even if it's set aside. A plain "done" doesn't erase it. A finish time that comes with `:running` is ignored.
 
 ## Replanning
-A job keeps to the checks that it started with until you replan it. That spends no check, so do it whenever the plan may be stale:
+A job keeps to the checks that it started with until you replan it. That spends no check, and is worth doing:
 - after an extra check, as when your user presses refresh
 - after your client has slept through some checks
-- when the planner has learned more, as from the first jobs of a batch to finish
 - to give a slow job a later deadline or a larger budget, even if it has run out of checks
+
+**Don't replan a batch from the first of its jobs to finish.** Those are the quickest, and jobs that are still running teach nothing, so the rest spend their checks too soon. With 12 checks each, a new kind's 100 jobs of 5 to 10 minutes are noticed 132 seconds late if they're left alone, and 199 if the rest are replanned whenever some are finished.
 
 ```stet
 import you/pollplan { Limits, Planner }
