@@ -1,7 +1,7 @@
 # Notes
 
 ## Open questions about the spec
-None.
+- Should a plan give a faded job less say than `share_done_by` does? They give it the same, which strains rule 14 when it's vastly longer than the rest. After one that was given up on at 30 days, with a deadline of a year, jobs that timed out at 10 minutes are noticed nearly four times as late once it has faded to 0.007, and no later at 0.00004. Jobs that timed out at 30 seconds are still a third later then.
 
 ## Rules that must always hold
 1. My checks come strictly one after another, never closer than my minimum gap or further apart than my maximum. The one exception is that if the maximum gap has passed when I replan or take over a job, its check is due exactly then.

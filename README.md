@@ -183,7 +183,7 @@ These hold for `plan` and `start`, and for the new checks after a replan or a ta
 - Each job that's learned fades the earlier ones of its kind by one part in `memory`. Learning or forgetting one kind changes no other kind, and never `memory`.
 
 ### Where the proofs stop
-- The rules on learning are about what goes into the bins. What a plan or `share_done_by` makes of the bins is only tested, and nothing proves that learning shortens the wait. Both assume that jobs that were given up on ended like those that were watched longer, even if only one was. Faded jobs count for what's left of them: if they add up to a tenth of a job, they speak for at most a tenth of all the jobs.
+- The rules on learning are about what goes into the bins. What a plan or `share_done_by` makes of the bins is only tested, and nothing proves that learning shortens the wait. Both assume that jobs that were given up on ended like those that were watched longer, even if only one was. Faded jobs count for what's left of them: if they add up to a tenth of a job, they speak for at most a tenth of all the jobs. So one that ran thousands of times as long as the others were watched can still draw some checks away from them, if the deadline is further still.
 - The 7-day rule ends once a kind has learned its first job. After that, a distant deadline with a small budget can put off the first check further. With 3 checks and a deadline of a year, one-minute jobs are noticed 6 hours late at first, and 25 hours late from then on.
 - A wrong finish time that falls between your two checks can't be told from a true one, and is learned. That includes one from a server that only tells the time, if it's a moment before your "done". It also includes one that's cut to the whole second, so add to those as "Finish times" says.
 - Gaps that never get shorter may all be equal, as they are when a limit or a large budget leaves no choice. That rule is about the plan: a late check lengthens one real gap and shortens the next.
@@ -203,6 +203,6 @@ These hold for `plan` and `start`, and for the new checks after a replan or a ta
 - That a job whose finish time is set aside leaves exactly the same planner as one with none. The proof allows each bin a billionth of a job.
 - That finish times shorten the wait, and that they survive saving. Jobs and evidence from before there were finish times open with none.
 - That a faded job, or part of one, can't make all the jobs that were given up on look done.
-- That a job that has faded to a ten-thousandth makes the others at most 5% later, even if they were all given up on. It's tried with jobs up to 100 times as long as they were watched.
+- That a job that has faded to 0.00004 makes the others at most 5% later, even if they were all given up on. It's tried with old jobs up to 100 times as long as the others were watched.
 - That a check moves no further than the gaps require, after one that was early or late.
 - Following jobs that change speed, the reason and the budget that are given in a refusal, and that saved data reads back the same, even a check that's past the maximum gap. A saved job of over 300,000 checks still opens, and one from before there was replanning can be replanned.
