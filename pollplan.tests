@@ -1,6 +1,7 @@
 import ./src/helpers { abandoned, finished }
 
 const usual = Limits { budget: 8, min_gap: 1s, max_gap: 10m, deadline: 20m }
+const three_checks = Limits { budget: 3, min_gap: 10s, max_gap: 20s, deadline: 60s }
 
 test "each kind is planned from its own jobs" {
   var planner = Planner()
@@ -14,6 +15,17 @@ test "each kind is planned from its own jobs" {
   expect planner.plan("build", usual).count(at => 5m < at < 366s) >= 4
   expect planner.plan("delivery", usual) == untaught
   expect planner.kinds() == ["export", "build"]
+}
+
+test "kinds are compared by their exact text, even after saving" {
+  var planner = Planner()
+  planner.record("export", finished(10s, 20s))
+  planner.record("Export", finished(40s, 60s))
+
+  restored = json.decode<Planner>(json.encode(planner))
+  expect restored.share_done_by("export", 30s)?.to_fixed(3) == "1.000"
+  expect restored.share_done_by("Export", 30s)?.to_fixed(3) == "0.000"
+  expect restored.share_done_by("EXPORT", 30s) is none
 }
 
 test "a kind that's forgotten starts over" {
@@ -41,6 +53,37 @@ test "a job that was never checked teaches nothing" {
   var planner = Planner()
   planner.record("export", Evidence())
   expect planner.share_done_by("export", 1m) is none
+}
+
+test "a job that got no answers fades nothing" {
+  var planner = Planner(2)
+  planner.record("export", finished(10s, 20s))
+  saved = json.encode(planner)
+
+  var job = planner.start("export", three_checks)
+  for at in [20s, 40s, 60s] { job.report_no_answer(at) }
+  planner.finish(job)
+  expect json.encode(planner) == saved
+}
+
+test "a job that's finished twice counts twice" {
+  var planner = Planner()
+  var job = planner.start("export", usual)
+  job.report(10s, :running)
+  job.report(20s, :done)
+  planner.finish(job)
+  planner.finish(job)
+  planner.record("export", finished(40s, 60s))
+  expect planner.share_done_by("export", 30s)?.to_fixed(3) == "0.663"
+}
+
+test "a check that's reported twice spends two, and the budget outranks the deadline's check" {
+  var job = Planner().start("export", three_checks)
+  job.report(20s, :running)
+  job.report(20s, :running)
+  expect job.checks_made == 2 and job.next_check() == 40s
+  job.report(40s, :running)
+  expect not job.is_done() and job.next_check() is none
 }
 
 test "the share that's done rises over the span, and leaves abandoned jobs out" {

@@ -21,6 +21,30 @@ fn taught(old_job: Evidence, count: Int, durations: [Duration]) -> Planner {
   planner
 }
 
+test "with a memory of 1, each job replaces the one before" {
+  var planner = Planner(1), only_second = Planner(1)
+  planner.record("export", finished(40s, 60s))
+  planner.record("export", finished(10s, 20s))
+  only_second.record("export", finished(10s, 20s))
+  expect planner.share_done_by("export", 15s)?.to_fixed(3) == "0.500"
+  expect planner.share_done_by("export", 30s)?.to_fixed(3) == "1.000"
+
+  limits = Limits { budget: 6, min_gap: 1s, max_gap: 1h, deadline: 1h }
+  expect planner.plan("export", limits) == only_second.plan("export", limits)
+}
+
+test "a job that's partly faded speaks for what's left of it, in the shares and in a plan" {
+  var planner = Planner()
+  planner.record("export", finished(50m, 51m))
+  for _ in 0..100 { planner.record("export", abandoned(10m)) }
+  expect planner.share_done_by("export", 48m)?.to_fixed(3) == "0.000"
+  expect planner.share_done_by("export", 1h)?.to_fixed(3) == "0.366"
+  expect planner.share_done_by("export", 4h)?.to_fixed(3) == "0.366"
+
+  checks = planner.plan("export", Limits { budget: 6, min_gap: 1s, max_gap: 4h, deadline: 4h })
+  expect checks.map(at => at.seconds()) == [1026, 1778, 3059, 5065, 8513, 14_400]
+}
+
 test "a long job that has faded doesn't put off the checks for those that timed out since" {
   (count, limit) = each((300, 20m), (500, 12m), (1000, 12m), (1300, 12m))
   checks = taught(finished(19h, 20h), count, slow).plan("export", patient)

@@ -112,6 +112,14 @@ test "a refusal leaves the job as it was" {
   expect job.next_check() == 30s and job == checked_twice()
 }
 
+test "with equal gaps, a check that's a millisecond late rules out a replan, and delays the rest" {
+  limits = Limits { ..rigid, budget: 100 }
+  var job = Planner().start("export", limits)
+  job.report(10_001ms, :running)
+  expect Planner().replan(edit job, 10_001ms, limits) fails :deadline_between_checks
+  expect checks_to_come(job) == List.filled_by(9, i => 20_001ms + i * 10s)
+}
+
 test "a job that's been seen done is left as it is, whatever the time and the limits" {
   var job = checked_twice()
   job.report(30s, :done)

@@ -39,6 +39,17 @@ test "tight gaps are mixed so that a check follows each of three clusters" {
   expect lateness_of(taught_in_turn(jobs).plan("export", limits), spread_over(jobs)) < 15s
 }
 
+test "gaps count as tight up to a maximum of exactly three times the minimum" {
+  (min_gap, expected) = each(
+    (40s, [40, 87, 142, 204, 276, 370, 480, 600]),
+    (40s - 1us, [40, 87, 142, 205, 276, 371, 480, 600]),
+  )
+
+  limits = Limits { budget: 8, min_gap, max_gap: 120s, deadline: 600s }
+  checks = taught_in_turn([finished(255s, 276s)]).plan("export", limits)
+  expect checks.map(at => at.seconds()) == expected
+}
+
 // Checks whose gaps come in runs: of the minimum, of the maximum, or of something between.
 fn random_checks(edit rng: random.Rng, min_gap: Duration, max_gap: Duration) -> List<Duration> {
   var checks = List<Duration>()
