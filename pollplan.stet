@@ -10,7 +10,7 @@ must terminate
 
 import json { Json }
 import ./src/evidence
-import ./src/forecast { learned }
+import ./src/forecast { share_not_done }
 import ./src/histogram { Histogram }
 import ./src/job as jobs
 import ./src/limits { Micros }
@@ -127,7 +127,7 @@ spec fn Planner.keeps_all_but(self, kind: Str, before: Planner) -> Bool {
 pub fn Planner.share_done_by(self, kind: Str, elapsed: Duration) -> F64? {
   claim (result is not none) == @histograms.has(kind)
 
-  curve = learned(try @histograms.get(kind))
+  curve = share_not_done(try @histograms.get(kind))
   at = Micros.of(elapsed.micros()) else return 0.0
   1.0 - curve.running_at(at)
 }

@@ -11,19 +11,19 @@ fn an_hour() -> Bounds {
 }
 
 test "the chance falls evenly over each job's span" {
-  curve = learned(histogram_of([finished(10s, 20s), finished(40s, 60s)]))
+  curve = share_not_done(histogram_of([finished(10s, 20s), finished(40s, 60s)]))
   expect curve.is_near(9s, 1.0) and curve.is_near(15s, 0.75) and curve.is_near(30s, 0.5)
   expect curve.is_near(50s, 0.25) and curve.is_near(61s, 0.0) and curve.is_near(9h, 0.0)
 }
 
 test "a job that was abandoned early is taken to be like those that ran longer" {
-  curve = learned(histogram_of([finished(1s, 2s), abandoned(5s), finished(40s, 60s)]))
+  curve = share_not_done(histogram_of([finished(1s, 2s), abandoned(5s), finished(40s, 60s)]))
   expect curve.is_near(3s, 2.0 / 3.0) and curve.is_near(39s, 2.0 / 3.0)
   expect curve.is_near(50s, 1.0 / 3.0) and curve.is_near(61s, 0.0)
 }
 
 test "jobs that timed out aren't taken to have finished at the deadline" {
-  curve = learned(histogram_of([finished(0s, 60s), abandoned(60s)]))
+  curve = share_not_done(histogram_of([finished(0s, 60s), abandoned(60s)]))
   expect curve.is_near(30s, 0.75) and curve.is_near(61s, 0.5) and curve.is_near(9h, 0.5)
 }
 
@@ -56,7 +56,28 @@ test "the abandoned jobs that a faded job doesn't speak for thin out from when t
 test "a faded job doesn't set the timescale of a surprise" {
   var histogram = histogram_of([finished(19h, 20h)])
   for _ in 0..1000 { histogram.record(abandoned(60ms), 100) }
-  expect typical_duration(outlooks(histogram), an_hour()) == 60_000
+  expect typical_duration(expected_running(histogram).median, an_hour()) == 60_000
+}
+
+test "the estimate for plans follows from the shares done, so each job has the same say in both" (
+  jobs: List<Evidence>,
+  extra_memory: u8,
+) {
+  var histogram = Histogram()
+  for job in jobs.filter(job => not job.is_empty()) { histogram.record(job, 1 + Int(extra_memory)) }
+  (shares, expected) = (share_not_done(histogram).points, expected_running(histogram))
+  expect expected.points.size == shares.size
+  expect (expected.median is none) == histogram.bins.is_empty()
+
+  // `unspoken` is what the shares leave running for good, and `left` is what a plan leaves of it.
+  var watched = total_weight(histogram), unspoken = 0.0, left = 0.0
+  for i, bin in histogram.bins[..shares.size - 1] {
+    watched -= bin.finished + bin.abandoned
+    spoken = spoken_for(shares[i + 1].running, watched)
+    left = left * F64(bin.start) / F64(bin.end) + (shares[i + 1].running - spoken - unspoken)
+    unspoken = shares[i + 1].running - spoken
+    expect (expected.points[i + 1].running - (spoken + left)).abs() < 1e-7
+  }
 }
 
 test "any forecast falls from 1, never reaches 0, and covers the deadline" (jobs: List<Evidence>) {

@@ -1,4 +1,4 @@
-import ./forecast { learned }
+import ./forecast { share_not_done }
 import ./helpers { finished, histogram_of }
 
 const bounds = Bounds { min_gap: 1, max_gap: 10, deadline: 20, fewest: 2, most: 20 }
@@ -24,7 +24,7 @@ test "a splice has any number of checks between its two routes" {
 
 test "the expected wait is the mean time of the check that notices the job" {
   // Half of the jobs are noticed at 2 ms, a quarter at 5 ms and a quarter at 9 ms.
-  curve = learned(histogram_of([finished(1ms, 2ms), finished(4ms, 6ms)]))
+  curve = share_not_done(histogram_of([finished(1ms, 2ms), finished(4ms, 6ms)]))
   expect (expected_wait([0, 2000, 5000, 9000], curve) - 4500.0).abs() < 0.01
 }
 

@@ -1,6 +1,6 @@
 import random
 import ./evidence { Evidence }
-import ./forecast { forecast, learned }
+import ./forecast { forecast, share_not_done }
 import ./helpers { abandoned, finished, histogram_of }
 import ./limits { Limits }
 
@@ -8,7 +8,7 @@ fn every_ms(deadline: Int) -> List<Micros> { List.filled_by(deadline + 1, ms => 
 
 fn route_in_ms(jobs: [Evidence], budget: Int, min_gap: Duration, max_gap: Duration) -> List<Int> {
   bounds = Limits { budget, min_gap, max_gap, deadline: 60ms }.bounds()
-  best_route(every_ms(60), learned(histogram_of(jobs)), bounds).map(at => at / 1000)
+  best_route(every_ms(60), share_not_done(histogram_of(jobs)), bounds).map(at => at / 1000)
 }
 
 test "a check follows each cluster of jobs" {
@@ -27,7 +27,8 @@ test "the gaps overrule the best places" {
 }
 
 test "a route from a later start looks first for the jobs that have finished since" {
-  curve = learned(histogram_of([finished(9ms, 10ms), finished(19ms, 20ms), finished(39ms, 40ms)]))
+  curve =
+    share_not_done(histogram_of([finished(9ms, 10ms), finished(19ms, 20ms), finished(39ms, 40ms)]))
   bounds = Bounds {
     start: 15_000,
     now: 25_000,
@@ -83,7 +84,7 @@ test "no route waits less than the one that's found" (seed: u32, has_surprises: 
 
   // Without surprises the curve has level stretches, and so there are many ties.
   histogram = histogram_of(jobs)
-  curve = if has_surprises { forecast(histogram, bounds) } else { learned(histogram) }
+  curve = if has_surprises { forecast(histogram, bounds) } else { share_not_done(histogram) }
   var candidates = (every_ms(deadline) + even_route(bounds, bounds.fewest)).sorted()
   candidates.dedup()
   route = best_route(candidates, curve, bounds)
