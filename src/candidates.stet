@@ -7,45 +7,18 @@ import ./limits { Bounds, Micros }
 import ./route { even_route }
 import ./search { are_candidates, is_route_among }
 
-// With these, a check can go within about a sixteenth of a gap of its ideal place.
-const candidates_per_check = 8
-const extra_candidates = 256
-const max_gap_runs = 16
-
-// Tight gaps are tried in steps of this part of the maximum, which is about half of a bin at first.
-const steps_per_gap = 128
-
-// After this many gaps a bin is two gaps wide, so it matters little just where the checks fall.
-const mixed_gaps = 128
-
 pub fn candidates(curve: Curve, bounds: Bounds) -> List<Micros> {
   claim are_candidates(result, bounds)
 
+  var times = List<Micros>()
+  add_for_quiet_stretches(edit times, bounds)
+  add_for_busy_stretches(edit times, curve, bounds)
+  if has_tight_gaps(bounds) { add_for_tight_gaps(edit times, bounds) }
+
   // The even routes make sure that some route exists, and that none is worse than a fixed interval.
-  var times = even_route(bounds, bounds.fewest)
-  spec sparsest = times
+  sparsest = even_route(bounds, bounds.fewest)
+  times += sparsest
   times += even_route(bounds, bounds.most)
-
-  // Runs of maximum gaps cross a quiet stretch with the fewest checks. One leads back from the
-  // deadline, and the others start at various offsets, to suit a stretch between two busy ones.
-  for back in 0..bounds.deadline - bounds.start by bounds.max_gap {
-    times.push(Micros(bounds.deadline - back))
-  }
-
-  for run in 0..max_gap_runs {
-    offset = bounds.max_gap / max_gap_runs * run
-    for at in bounds.start + offset..bounds.deadline by bounds.max_gap { times.push(Micros(at)) }
-  }
-
-  // The minimum gap can push a check out of a busy bin, into a quiet one with few times of its own.
-  times.push(bounds.start + bounds.min_gap)
-  for at in where_jobs_finish(curve, bounds) {
-    times.push(at)
-    if at + bounds.min_gap < bounds.deadline { times.push(at + bounds.min_gap) }
-  }
-
-  // If the gaps are loose, each of those times has many others at an allowed gap from it.
-  if bounds.min_gap < bounds.max_gap <= 3 * bounds.min_gap { times += for_tight_gaps(bounds) }
 
   ordered = in_order(times, bounds)
   prove is_route_among(sparsest, ordered, bounds)
@@ -68,44 +41,48 @@ fn in_order(take times: List<Micros>, bounds: Bounds) -> List<Micros> {
   [bounds.start] + times + [bounds.deadline]
 }
 
-// Times that are made of allowed gaps, so that they link up however tight those are. Any route can
-// be followed along them for `mixed_gaps` checks, with each a little later at worst, and then
-// brought to the deadline with no extra check.
-fn for_tight_gaps(bounds: Bounds) -> List<Micros> {
-  require bounds.min_gap < bounds.max_gap
-
-  // A route that has put its checks as late as it can ends with a run of minimum gaps.
-  var times = List.filled_by(bounds.most, i => Micros(bounds.deadline - i * bounds.min_gap))
-
-  // In any order, gaps add up to some minimum ones, some maximum ones and one that's between. Each
-  // minimum gap shifts the later times by the slack, until they've come round by a whole gap.
-  slack = bounds.max_gap - bounds.min_gap
-  step = bounds.max_gap.ceil_div(steps_per_gap)
-  shifts = min(bounds.max_gap.ceil_div(slack), mixed_gaps)
-  earliest = run_of(bounds.start + bounds.min_gap, bounds.min_gap, shifts, bounds)
-  for from in earliest {
-    for first in from..from + slack by step {
-      times += run_of(first, bounds.max_gap, mixed_gaps, bounds)
-    }
-  }
-
-  // All of those runs can join the last one, so no other has to go on toward the deadline.
-  if earliest.last() is some(from) { times += run_of(from, bounds.max_gap, bounds.most, bounds) }
-  times
-}
-
-// Up to this many times, each a gap after the last, and all before the deadline.
-fn run_of(first: Int, gap: Micros, count: Int, bounds: Bounds) -> List<Micros> {
+// Adds up to `count` times, each a gap after the last, and all before the deadline.
+fn add_run(
+  edit times: List<Micros>,
+  first: Int,
+  gap: Micros,
+  bounds: Bounds,
+  count: Int = Int.max_value(),
+) {
   require first >= 0, gap >= 1
 
-  var times = List<Micros>()
-  for at in first..bounds.deadline by gap {
-    if times.size >= count { break }
-    times.push(Micros(at))
-  }
-
-  times
+  room = max(bounds.deadline - first, 0).ceil_div(gap)
+  for i in 0..min(count, room) { times.push(Micros(first + i * gap)) }
 }
+
+// Runs of maximum gaps start at this many offsets, so that one is within a sixteenth of a gap of
+// any time.
+const quiet_run_offsets = 16
+
+// Runs of maximum gaps cross a quiet stretch with the fewest checks. One leads to the deadline, and
+// the others suit a stretch between two busy ones.
+fn add_for_quiet_stretches(edit times: List<Micros>, bounds: Bounds) {
+  to_deadline = (bounds.deadline - bounds.start) % bounds.max_gap
+  add_run(edit times, bounds.start + to_deadline, bounds.max_gap, bounds)
+  for i in 0..quiet_run_offsets {
+    offset = bounds.max_gap / quiet_run_offsets * i
+    add_run(edit times, bounds.start + offset, bounds.max_gap, bounds)
+  }
+}
+
+// The times where jobs finish, and each of those a minimum gap later. That gap can push a check out
+// of a busy bin, into a quiet one with few times of its own.
+fn add_for_busy_stretches(edit times: List<Micros>, curve: Curve, bounds: Bounds) {
+  times.push(bounds.start + bounds.min_gap)
+  for at in where_jobs_finish(curve, bounds) {
+    times.push(at)
+    if at + bounds.min_gap < bounds.deadline { times.push(at + bounds.min_gap) }
+  }
+}
+
+// With these, a check can go within about a sixteenth of a gap of its ideal place.
+const candidates_per_check = 8
+const extra_candidates = 256
 
 // A part of the curve, and how many checks it deserves compared with the others.
 type Stretch { start: Micros, end: Micros, demand: F64 } where start < end
@@ -142,4 +119,59 @@ fn where_jobs_finish(curve: Curve, bounds: Bounds) -> List<Micros> {
   }
 
   times
+}
+
+// Gaps are tight if the maximum is at most this many times the minimum. With looser ones, each of
+// the times above has many others at an allowed gap from it, so more would only slow the search.
+// There's no sharp edge. The tests of tight gaps go up to twice the minimum, and this is a margin
+// beyond that.
+const loosest_tight_ratio = 3
+
+// Equal gaps allow only one route, which is already among the candidates.
+fn has_tight_gaps(bounds: Bounds) -> Bool {
+  bounds.min_gap < bounds.max_gap <= loosest_tight_ratio * bounds.min_gap
+}
+
+// Tight gaps are tried in steps of this part of the maximum, which is about half of a bin at first.
+const steps_per_gap = 128
+
+// A time is made of at most this many gaps of each kind. After 128 gaps a bin is two gaps wide, so
+// it matters little just where the checks fall.
+const most_min_gaps = 128
+const most_max_gaps = 128
+
+// Times that are made of allowed gaps, so that they link up however tight those are. This is why
+// they're enough, though that's tested and not proved:
+//
+// 1. Whatever a route's gaps are, the time of each check is also the sum of some minimum gaps, one
+//    gap that's in between, and some maximum gaps. The loops below make those sums, with the gap
+//    that's in between rounded to a step.
+// 2. Rounding that gap up for every check of a route keeps its gaps allowed. So as far as the sums
+//    go, any route has a twin among these times, whose checks are each less than a step later.
+// 3. The twin may then be too late to fit its last checks before the deadline. It can switch to the
+//    run of minimum gaps that ends there, which is as late as each check can be.
+// 4. Where the sums stop, a long route still has to go on by maximum gaps. It can take minimum gaps
+//    until it joins the last run, so only that one goes all the way.
+fn add_for_tight_gaps(edit times: List<Micros>, bounds: Bounds) {
+  require has_tight_gaps(bounds)
+
+  add_run(edit times, bounds.deadline - (bounds.most - 1) * bounds.min_gap, bounds.min_gap, bounds)
+
+  // Each minimum gap shifts the later times by the slack. Once they've come round by a whole
+  // maximum gap, more would only cover the same ground again.
+  slack = bounds.max_gap - bounds.min_gap
+  min_gaps = min(bounds.max_gap.ceil_div(slack), most_min_gaps)
+  var earliest = List<Micros>()
+  add_run(edit earliest, bounds.start + bounds.min_gap, bounds.min_gap, bounds, min_gaps)
+
+  step = bounds.max_gap.ceil_div(steps_per_gap)
+  for from in earliest {
+    for first in from..from + slack by step {
+      add_run(edit times, first, bounds.max_gap, bounds, most_max_gaps)
+    }
+  }
+
+  if earliest.last() is some(from) {
+    add_run(edit times, from, bounds.max_gap, bounds, bounds.most)
+  }
 }
