@@ -32,8 +32,9 @@ fn estimate(histogram: Histogram, running_after: fn(Bin, i128) -> F64) -> List<P
   var points: List<Point> = [Point { at: 0, running: 1.0 }], watched = total_weight(histogram)
   for bin in histogram.bins {
     if watched <= 0 { break }
-    points.push(Point { at: bin.end, running: running_after(bin, watched) })
+    running = running_after(bin, watched)
     watched -= bin.finished + bin.abandoned
+    points.push(Point { at: bin.end, running })
   }
 
   points
