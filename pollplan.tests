@@ -1,4 +1,4 @@
-import ./src/helpers { abandoned, finished }
+import ./tests/helpers { abandoned, finished, forever }
 
 const usual = Limits { budget: 8, min_gap: 1s, max_gap: 10m, deadline: 20m }
 const three_checks = Limits { budget: 3, min_gap: 10s, max_gap: 20s, deadline: 60s }
@@ -232,7 +232,6 @@ test "a slow job that has faded doesn't speak for the jobs given up on since" {
   expect planner.plan("export", limits).count(at => 49m < at < 52m) <= 1
 }
 
-const forever = (1 << 60) * 1us
 const no_budget = Limits { budget: Int.max_value(), min_gap: 1s, max_gap: 1m, deadline: forever }
 
 test "a deadline that takes too many checks to reach is refused" {

@@ -1,5 +1,5 @@
 import ./evidence { Evidence }
-import ./helpers { abandoned, finished, histogram_of }
+import /tests/helpers { abandoned, finished, histogram_of }
 import ./limits { Limits }
 
 fn Curve.is_near(self, at: Duration, chance: F64) -> Bool {

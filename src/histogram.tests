@@ -1,4 +1,4 @@
-import ./helpers { abandoned, finished }
+import /tests/helpers { abandoned, finished, forever }
 
 fn Histogram.finished_between(self, from: Duration, to: Duration) -> Int {
   @bins.filter(bin => bin.end > from.micros() and bin.start < to.micros()).sum(bin => bin.finished)
@@ -53,7 +53,7 @@ test "old jobs fade, and in the end disappear" {
 
 test "the longest duration needs only a few thousand bins" {
   var histogram = Histogram()
-  histogram.record(finished(0s, (1 << 60) * 1us), 1_000_000)
+  histogram.record(finished(0s, forever), 1_000_000)
   expect histogram.bins.size < 2100
   expect histogram.bins.sum(bin => bin.finished) == one_job
 }

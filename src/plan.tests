@@ -1,15 +1,12 @@
 import random
 import ./evidence { Evidence }
-import ./helpers { abandoned, finished, histogram_of }
+import /tests/helpers { abandoned, finished, forever, gaps_between, histogram_of }
 import ./route { even_route, expected_wait }
-
-fn gaps(checks: [Duration]) -> List<Duration> {
-  List.filled_by(checks.size, i => if i == 0 { checks[0] } else { checks[i] - checks[i - 1] })
-}
 
 fn expect_within(limits: Limits, checks: [Duration]) {
   expect checks.size <= limits.budget and checks.last() == limits.deadline
-  expect gaps(checks).all(gap => gap > 0s and limits.min_gap <= gap <= limits.max_gap)
+  expect gaps_between([0s] + checks)
+    .all(gap => gap > 0s and limits.min_gap <= gap <= limits.max_gap)
 }
 
 test "checks gather where jobs finish" {
@@ -21,7 +18,7 @@ test "checks gather where jobs finish" {
 
 test "with no experience, the gaps grow by a steady factor" {
   limits = Limits { budget: 10, min_gap: 1s, max_gap: 1h, deadline: 1023s }
-  widths = gaps(plan(Histogram(), limits))
+  widths = gaps_between([0s] + plan(Histogram(), limits))
   expect widths.size == 10 and 1s <= widths[0] < 1.1s
   for i in 1..10 {
     expect widths[i - 1] * 19 / 10 < widths[i] < widths[i - 1] * 21 / 10
@@ -31,7 +28,7 @@ test "with no experience, the gaps grow by a steady factor" {
 test "a job that outlasts all experience gets widening gaps, up to the maximum" {
   histogram = histogram_of(List.filled(20, finished(8s, 12s)))
   checks = plan(histogram, Limits { budget: 20, min_gap: 1s, max_gap: 10m, deadline: 1h })
-  widths = copy gaps(checks)[checks.count(at => at < 12.5s) + 1..]
+  widths = copy gaps_between([0s] + checks)[checks.count(at => at < 12.5s) + 1..]
   expect widths[0] < 1m and widths.last() == 10m and widths.is_sorted()
   expect widths[0] < widths[1] < widths[2] < widths[3]
 }
@@ -58,7 +55,8 @@ test "limits that leave one plan get that plan" {
 
 test "an unlimited budget checks as often as the minimum gap allows" {
   limits = Limits { budget: Int.max_value(), min_gap: 1s, max_gap: 1m, deadline: 10m }
-  expect gaps(plan(histogram_of([finished(0s, 10m)]), limits)) == List.filled(600, 1s)
+  expect gaps_between([0s] + plan(histogram_of([finished(0s, 10m)]), limits))
+    == List.filled(600, 1s)
 }
 
 test "impossible limits are refused" {
@@ -67,9 +65,8 @@ test "impossible limits are refused" {
 }
 
 test "the shortest and the longest deadlines get plans" {
-  longest = (1 << 60) * 1us
-  histogram = histogram_of([each(finished(0s, 1us), finished(1s, longest), abandoned(longest))])
-  limits = Limits { budget: 20, min_gap: 0s, max_gap: longest, deadline: each(1us, 2us, longest) }
+  histogram = histogram_of([each(finished(0s, 1us), finished(1s, forever), abandoned(forever))])
+  limits = Limits { budget: 20, min_gap: 0s, max_gap: forever, deadline: each(1us, 2us, forever) }
   expect_within(limits, plan(histogram, limits))
 }
 

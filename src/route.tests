@@ -1,5 +1,5 @@
 import ./forecast { share_not_done }
-import ./helpers { finished, histogram_of }
+import /tests/helpers { finished, histogram_of }
 
 const bounds = Bounds { min_gap: 1, max_gap: 10, deadline: 20, fewest: 2, most: 20 }
 

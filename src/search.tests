@@ -1,7 +1,7 @@
 import random
 import ./evidence { Evidence }
 import ./forecast { forecast, share_not_done }
-import ./helpers { abandoned, finished, histogram_of }
+import /tests/helpers { abandoned, finished, histogram_of }
 import ./limits { Limits }
 
 fn every_ms(deadline: Int) -> List<Micros> { List.filled_by(deadline + 1, ms => Micros(ms * 1000)) }

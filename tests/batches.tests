@@ -1,7 +1,7 @@
 // What the README says of jobs that start together.
 
 import pollplan { Job, Planner }
-import ./builds { usual }
+import ./helpers { usual }
 
 data Pending { job: Job, duration: Duration }
 

@@ -2,7 +2,7 @@
 
 import json
 import pollplan { Evidence, Job, Limits, Planner, Status }
-import ./builds { usual }
+import ./helpers { finished, forever, run_in_turn, usual }
 
 data Check { at: Duration, status: Status, finished_at: Duration? = none }
 
@@ -57,58 +57,25 @@ test "a job with a finish time counts as one job, and fades like any other" {
   expect_share(forgetful, 300s, 1.0 / 3.0)
 }
 
-// How late the last 100 of 200 five-minute exports are noticed, with three checks each.
-fn mean_lateness(gives_finish_times: Bool) -> Duration {
-  var planner = Planner(), total = 0s
-  for i in 0..200 {
-    duration = (296 + i % 10) * 1s
-    var job = planner.start("export", Limits { ..usual, budget: 3 })
-    while job.next_check() is some(due) {
-      if due < duration {
-        job.report(due, :running)
-      } else {
-        job.report(due, :done, if gives_finish_times { duration } else { none })
-        if i >= 100 { total += due - duration }
-      }
-    }
-
-    expect job.is_done()
-    planner.finish(job)
-  }
-
-  total / 100
+// How late the last 100 of these exports are noticed, with three checks each.
+fn settled_lateness(durations: [Duration], finish_time: fn(Duration) -> Duration?) -> Duration {
+  var planner = Planner()
+  limits = Limits { ..usual, budget: 3 }
+  _ = run_in_turn(edit planner, limits, durations[..durations.size - 100], finish_time)
+  run_in_turn(edit planner, limits, durations.last_items(100), finish_time)
 }
 
 test "with finish times, three checks are enough to notice a job soon" {
-  expect mean_lateness(gives_finish_times: true) < 10s
-  expect mean_lateness(gives_finish_times: false).float_seconds().round() == 42.0
-}
-
-// How late the last 100 of 400 exports are noticed, with three checks each. They take from 60.05 to
-// 60.95 seconds, and all come with this finish time.
-fn lateness_when_told(finished_at: Duration?) -> Duration {
-  var planner = Planner(), total = 0s
-  for i in 0..400 {
-    duration = 60_050ms + i % 10 * 100ms
-    var job = planner.start("export", Limits { ..usual, budget: 3 })
-    while job.next_check() is some(due) {
-      job.report(due, if due < duration { :running } else { :done }, finished_at)
-    }
-
-    if i >= 300 {
-      total += (job.evidence.first_done() else panic("it's in time")) - duration
-    }
-
-    planner.finish(job)
-  }
-
-  total / 100
+  durations = List.filled_by(200, i => (296 + i % 10) * 1s)
+  expect settled_lateness(durations, duration => duration) < 10s
+  expect settled_lateness(durations, _ => none).float_seconds().round() == 42.0
 }
 
 test "finish times in whole seconds are worse than none, until a second is added" {
-  expect lateness_when_told(60s).float_seconds().round() == 216.0
-  expect lateness_when_told(none).float_seconds().round() == 25.0
-  expect lateness_when_told(61s) < 1.5s
+  durations = List.filled_by(400, i => 60_050ms + i % 10 * 100ms)
+  expect settled_lateness(durations, _ => 60s).float_seconds().round() == 216.0
+  expect settled_lateness(durations, _ => none).float_seconds().round() == 25.0
+  expect settled_lateness(durations, _ => 61s) < 1.5s
 }
 
 test "a finish time at or before the last running check is set aside" {
@@ -191,8 +158,7 @@ test "a finish time that comes with a running check is ignored" {
 }
 
 test "a finish time survives saving, even one that's set aside" {
-  longest = (1 << 60) * 1us
-  job = job_after([running(100s), done(500s, each(200s, 90s, -5s, 600s, longest, -longest))])
+  job = job_after([running(100s), done(500s, each(200s, 90s, -5s, 600s, forever, -forever))])
   expect json.decode<Job>(json.encode(job)) == job
   expect json.decode<Evidence>(json.encode(job.evidence)) == job.evidence
 }
@@ -201,9 +167,8 @@ test "a saved job, and evidence from a log, teach the same as the job" {
   job = job_after([running(100s), done(500s, 200s)])
   expect taught_by([json.decode<Job>(json.encode(job))]) == taught_by([job])
 
-  var planner = Planner(), seen = Evidence()
-  seen.report(100s, :running)
-  seen.report(500s, :done, finished_at: 200s)
+  var planner = Planner()
+  seen = finished(100s, 500s, finished_at: 200s)
   planner.record("export", seen)
   expect seen == job.evidence and planner == taught_by([job])
 }

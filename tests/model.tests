@@ -1,8 +1,9 @@
 // A plain model of the planner, which shares no code with it. It keeps each job, has no histogram,
 // and adds up chances where the package multiplies them. Times are in microseconds.
 
-import pollplan { Evidence, Planner }
+import pollplan { Planner }
 import random
+import ./helpers { abandoned }
 
 // A job that was never seen done has no `done_at`.
 data Span { running_at: Int, done_at: Int?, weight: F64 = 1.0 }
@@ -110,7 +111,7 @@ fn Span.given(self, finish_times: [Int]) -> Span {
 }
 
 // Teaches a planner and a model the same few clusters of jobs, which take up to about `longest`.
-pub fn taught(edit rng: random.Rng, longest: Int) -> (Planner, Model) {
+pub fn random_planner_and_model(edit rng: random.Rng, longest: Int) -> (Planner, Model) {
   memory = rng.between(5, 10.pow(rng.between(1, 3)))
   var planner = Planner(memory), model = Model { memory }
   for _ in 0..rng.between(1, 4) {
@@ -121,8 +122,7 @@ pub fn taught(edit rng: random.Rng, longest: Int) -> (Planner, Model) {
       none
     }
 
-    var seen = Evidence(), finish_times = List<Int>()
-    seen.report(running_at * 1us, :running)
+    var seen = abandoned(running_at * 1us), finish_times = List<Int>()
     if done_at is some(at) {
       seen.report(at * 1us, :done)
 
@@ -162,7 +162,7 @@ test "the model gives the answers that were worked out by hand" {
 test "the share that's done agrees with the model" (seed: u32) {
   var rng = random.new(seed)
   longest = rng.between(10_000, 10.pow(rng.between(5, 11)))
-  (planner, model) = taught(edit rng, longest)
+  (planner, model) = random_planner_and_model(edit rng, longest)
   for step in 0..=100 {
     at = longest * step * step / 5000
     expect planner.share_done_by("export", at * 1us) is some(share)
@@ -174,7 +174,7 @@ test "the share that's done agrees with the model" (seed: u32) {
 test "no job that was seen done counts for more than all of the jobs" (seed: u32) {
   var rng = random.new(seed)
   longest = rng.between(10_000, 10.pow(rng.between(5, 11)))
-  (planner, model) = taught(edit rng, longest)
+  (planner, model) = random_planner_and_model(edit rng, longest)
   corners = [0] + model.corners()
   for i in 1..corners.size {
     by_start = planner.share_done_by("export", corners[i - 1] * 1us) else panic("it's known")

@@ -1,16 +1,15 @@
 // A distant deadline says that the caller is patient, and not that the job is slow.
 
-import pollplan { Evidence, Limits, Planner }
+import pollplan { Limits, Planner }
 import random
+import ./helpers { abandoned, forever, gaps_between }
 
-const forever = (1 << 60) * 1us
 const patient = Limits { budget: 12, min_gap: 1s, max_gap: forever, deadline: forever }
 
 test "with forever to wait, a new kind is first checked within an hour, and the gaps widen" {
   checks = Planner().plan("export", patient)
-  times = [0s] + checks
   expect checks[0] <= 1h and checks.last() == forever
-  expect List.filled_by(checks.size, i => times[i + 1] - times[i]).is_sorted()
+  expect gaps_between([0s] + checks).is_sorted()
 }
 
 test "with forever to wait and no budget, a new kind is first checked within 10 seconds" {
@@ -27,9 +26,8 @@ test "a deadline of 7 days still suggests how slow a new kind is" {
 }
 
 test "a kind with any experience takes its timescale from that, even if it's over 7 days" {
-  var planner = Planner(), seen = Evidence()
-  seen.report(365 * 8h, :running)
-  planner.record("export", seen)
+  var planner = Planner()
+  planner.record("export", abandoned(365 * 8h))
   checks = planner.plan("export", Limits { ..patient, deadline: 365 * 24h })
   expect checks[..3].map(at => at.seconds()) == [1_709_600, 3_711_620, 6_002_033]
 }

@@ -1,10 +1,10 @@
 // Judges plans without the package's forecast, search or scoring, so that a slip in one of those
 // moves only the plan. Times are in microseconds.
 
-import pollplan { Evidence, Limits, Planner }
+import pollplan { Limits, Planner }
 import random
-import ./builds { checks_to_come }
-import ./model { Model, taught }
+import ./helpers { checks_to_come, finished }
+import ./model { Model, random_planner_and_model }
 
 // The least mean time at which jobs are noticed, or given up on, by checks at some of these times.
 // It's the textbook table, with a row for each check. The times run from the latest check, or the
@@ -89,7 +89,7 @@ fn table_times(model: Model, planned: [Int], limits: Limits) -> List<Int> {
 test "a plan is close to the best that a textbook table finds for the model" (seed: u32) {
   var rng = random.new(seed)
   limits = random_limits(edit rng)
-  (planner, model) = taught(edit rng, limits.deadline.micros() * 6 / 5)
+  (planner, model) = random_planner_and_model(edit rng, limits.deadline.micros() * 6 / 5)
   planned = planned_times(planner, limits)
   times = table_times(model, planned, limits)
   running = model.chances_of_running(times)
@@ -108,7 +108,7 @@ fn expect_replanned_near_best(seed: u32) {
   var rng = random.new(seed)
   limits = random_limits(edit rng)
   deadline = limits.deadline.micros()
-  (planner, model) = taught(edit rng, deadline * 6 / 5)
+  (planner, model) = random_planner_and_model(edit rng, deadline * 6 / 5)
   latest = deadline * rng.below(90) / 100 / 10.pow(rng.below(2))
   now = latest + (deadline - latest) * rng.below(90) / 100 / 10.pow(rng.below(3))
 
@@ -154,9 +154,7 @@ test "jobs like the earlier ones are noticed almost as soon as by a plan that kn
   }
 
   for duration in durations {
-    var seen = Evidence()
-    seen.report((duration - 1) * 1us, :running)
-    seen.report(duration * 1us, :done)
+    seen = finished((duration - 1) * 1us, duration * 1us)
     for _ in 0..5 { planner.record("export", seen) }
   }
 

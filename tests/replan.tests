@@ -2,38 +2,32 @@
 
 import json
 import pollplan { Job, Limits, Planner }
-import ./builds { checks_to_come, gaps_between, knowing_builds, usual }
+import ./helpers { checks_to_come, gaps_between, knowing_builds, lateness_of, usual }
 
-// How many seconds late these checks notice the jobs that take `shortest` to 600 whole seconds.
-fn lateness(checks: [Duration], shortest: Int = 301) -> F64 {
-  var total = 0s
-  for seconds in shortest..=600 {
-    noticed = checks.first_where(at => at >= seconds * 1s) else panic("it ends by the deadline")
-    total += noticed - seconds * 1s
-  }
+// Builds that take each whole number of seconds up to 10 minutes, from 301 or from 501.
+const builds = List.filled_by(300, i => (301 + i) * 1s)
+const slow_builds = List.filled_by(100, i => (501 + i) * 1s)
 
-  total.float_seconds() / F64(601 - shortest)
-}
-
-expect lateness(knowing_builds().plan("build", usual)).to_fixed(1) == "14.9"
+expect lateness_of(knowing_builds().plan("build", usual), builds).float_seconds().to_fixed(1)
+  == "14.9"
 
 test "the checks that refreshing has left go where they're useful" {
   planner = knowing_builds()
   var job = planner.start("build", usual)
   for at in 10..=80 by 10 { job.report(at * 1s, :running) }
-  expect lateness(checks_to_come(job)).round() == 123.0
+  expect lateness_of(checks_to_come(job), builds).float_seconds().round() == 123.0
 
   planner.replan(edit job, 80s, usual)
   checks = checks_to_come(job)
-  expect checks.size <= 4 and checks.last() == 1h and lateness(checks) < 55.0
+  expect checks.size <= 4 and checks.last() == 1h and lateness_of(checks, builds) < 55s
   expect job.checks_made == 8 and job.kind == "build" and job.evidence.last_running() == 80s
 }
 
 test "a job gains from what's been learned since it started" {
   var job = Planner().start("build", usual)
-  expect lateness(checks_to_come(job)).round() == 133.0
+  expect lateness_of(checks_to_come(job), builds).float_seconds().round() == 133.0
   knowing_builds().replan(edit job, 1s, usual)
-  expect lateness(checks_to_come(job)) < 17.0
+  expect lateness_of(checks_to_come(job), builds) < 17s
 }
 
 test "replanning every second doesn't keep putting the checks off" {
@@ -49,16 +43,16 @@ test "replanning every second doesn't keep putting the checks off" {
     }
   }
 
-  expect lateness(checks) < 20.0
+  expect lateness_of(checks, builds) < 20s
 }
 
 test "the checks that were slept through are spent on the time that's left" {
   planner = knowing_builds()
   var job = planner.start("build", usual)
   job.report(500s, :running)
-  expect lateness(checks_to_come(job), 501).to_fixed(1) == "14.4"
+  expect lateness_of(checks_to_come(job), slow_builds).float_seconds().to_fixed(1) == "14.4"
   planner.replan(edit job, 500s, usual)
-  expect lateness(checks_to_come(job), 501) < 8.0
+  expect lateness_of(checks_to_come(job), slow_builds) < 8s
 }
 
 test "a check with no answer places the new ones as an answered one does, and teaches nothing" {

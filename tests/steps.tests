@@ -3,7 +3,7 @@
 import json
 import pollplan { Job, Limits, Planner }
 import random
-import ./builds { checks_to_come, gaps_between, knowing_builds, usual }
+import ./helpers { checks_to_come, gaps_between, knowing_builds, usual }
 
 // What a caller remembers: the last time and limits that were accepted, and the checks so far.
 data Told { now: Duration = 0s, limits: Limits, latest: Duration = 0s, made: Int = 0 }

@@ -1,10 +1,10 @@
 // Picking up a job that began before the program did.
 
 import json
-import pollplan { Evidence, Job, Limits, Planner }
+import pollplan { Job, Limits, Planner }
 import random
-import ./builds { checks_to_come, gaps_between, knowing_builds, usual }
-import ./model { taught }
+import ./helpers { checks_to_come, finished, forever, gaps_between, knowing, knowing_builds, usual }
+import ./model { random_planner_and_model }
 
 test "a build that's probably done is checked at once, and then ever less often" {
   job = knowing_builds().take_over("build", 700s, usual)
@@ -27,7 +27,7 @@ test "a build that's taken over at time zero is the same as one that's started" 
 
 test "any job that's taken over at time zero is the same as one that's started" (seed: u32) {
   var rng = random.new(seed)
-  (planner, _) = taught(edit rng, 1h.micros())
+  (planner, _) = random_planner_and_model(edit rng, 1h.micros())
   limits = Limits { ..usual, budget: rng.between(6, 40), max_gap: rng.between(10, 90) * 1m }
   kind = if rng.chance(0.5) { "export" } else { "new" }
   expect planner.take_over(kind, 0s, limits) == planner.start(kind, limits)
@@ -68,17 +68,13 @@ test "the furthest deadline counts from the check that's due now" {
 }
 
 test "a job can be taken over at the end of time, however short its gaps" {
-  last = (1 << 60) * 1us
-  limits = Limits { budget: 9, min_gap: 0s, max_gap: 1us, deadline: last }
-  job = knowing_builds().take_over("build", last - 2us, limits)
-  expect checks_to_come(job) == [last - 2us, last - 1us, last]
+  limits = Limits { budget: 9, min_gap: 0s, max_gap: 1us, deadline: forever }
+  job = knowing_builds().take_over("build", forever - 2us, limits)
+  expect checks_to_come(job) == [forever - 2us, forever - 1us, forever]
 }
 
 test "a job that's long overdue doesn't spend its checks in a burst" {
-  var planner = Planner(), seen = Evidence()
-  seen.report(500ms, :running)
-  seen.report(1s, :done)
-  for _ in 0..100 { planner.record("export", seen) }
+  planner = knowing("export", [finished(500ms, 1s)])
 
   // By now the chance of finishing hardly changes in a minute, so the best gaps are even.
   (now, budget) = (each(24h, 720h), each(12, 100))

@@ -1,16 +1,9 @@
 // The checks go where they shorten the wait the most, however close the two limits on gaps are.
 
-import pollplan { Evidence, Limits, Planner }
+import pollplan { Evidence, Limits }
 import random
-import /src/helpers { finished }
+import ./helpers { finished, knowing, lateness_of }
 import ./model { next_edge }
-import ./polling { lateness_of }
-
-fn taught_in_turn(jobs: [Evidence]) -> Planner {
-  var planner = Planner()
-  for i in 0..100 { planner.record("export", jobs[i % jobs.size]) }
-  planner
-}
 
 // Durations that are spread evenly over each job's span.
 fn spread_over(jobs: [Evidence]) -> List<Duration> {
@@ -24,19 +17,19 @@ const tight = Limits { budget: 13, min_gap: 90s, max_gap: 100s, deadline: 1200s 
 
 test "a spare check is spent if minimum gaps can then reach the deadline" {
   jobs = [finished(370s, 390s)]
-  checks = taught_in_turn(jobs).plan("export", Limits { ..tight, budget: each(13, 100) })
+  checks = knowing("export", jobs).plan("export", Limits { ..tight, budget: each(13, 100) })
   expect lateness_of(checks, spread_over(jobs)) < 15s
 }
 
 test "with no check to spare, every gap is the maximum" {
-  checks = taught_in_turn([finished(370s, 390s)]).plan("export", Limits { ..tight, budget: 12 })
+  checks = knowing("export", [finished(370s, 390s)]).plan("export", Limits { ..tight, budget: 12 })
   expect checks == List.filled_by(12, i => (i + 1) * 100s)
 }
 
 test "tight gaps are mixed so that a check follows each of three clusters" {
   jobs = [finished(255s, 276s), finished(371s, 384s), finished(476s, 482s)]
   limits = Limits { budget: 13, min_gap: 85s, max_gap: 103s, deadline: 826s }
-  expect lateness_of(taught_in_turn(jobs).plan("export", limits), spread_over(jobs)) < 15s
+  expect lateness_of(knowing("export", jobs).plan("export", limits), spread_over(jobs)) < 15s
 }
 
 test "gaps count as tight up to a maximum of exactly three times the minimum" {
@@ -46,7 +39,7 @@ test "gaps count as tight up to a maximum of exactly three times the minimum" {
   )
 
   limits = Limits { budget: 8, min_gap, max_gap: 120s, deadline: 600s }
-  checks = taught_in_turn([finished(255s, 276s)]).plan("export", limits)
+  checks = knowing("export", [finished(255s, 276s)]).plan("export", limits)
   expect checks.map(at => at.seconds()) == expected
 }
 
@@ -83,6 +76,6 @@ test "with any tight gaps, a plan is about as good as a rival that the jobs were
   budget = rival.size + [0, 1, 100][rng.below(3)]
   limits = Limits { budget, min_gap, max_gap, deadline: rival[rival.size - 1] }
   durations = spread_over(jobs)
-  expect lateness_of(taught_in_turn(jobs).plan("export", limits), durations)
+  expect lateness_of(knowing("export", jobs).plan("export", limits), durations)
     <= lateness_of(rival, durations) + max_gap / 20
 }

@@ -1,20 +1,19 @@
 // The claims only say that gaps never shrink beyond all experience. These tests say that they grow.
 
-import pollplan { Evidence, Limits, Planner }
+import pollplan { Limits, Planner }
 import random
-import ./builds { checks_to_come }
+import ./helpers { abandoned, checks_to_come, finished, gaps_between }
 
 data Gap { start: Duration, length: Duration }
 
 // A planner that has seen up to three clusters of jobs, none of which was watched past `longest`.
-fn taught(edit rng: random.Rng, longest: Duration) -> Planner {
+fn random_planner(edit rng: random.Rng, longest: Duration) -> Planner {
   var planner = Planner(10.pow(rng.between(0, 6)))
   for _ in 0..rng.below(4) {
     to = longest * rng.between(1, 100) / 100
-    var seen = Evidence()
-    seen.report(to * rng.between(1, 99) / 100, :running)
+    from = to * rng.between(1, 99) / 100
     finished_at: Duration? = if rng.chance(0.3) { to * rng.between(1, 99) / 100 } else { none }
-    if rng.chance(0.7) { seen.report(to, :done, finished_at) }
+    seen = if rng.chance(0.7) { finished(from, to, finished_at) } else { abandoned(from) }
     for _ in 0..4.pow(rng.below(5)) { planner.record("export", seen) }
   }
 
@@ -23,11 +22,8 @@ fn taught(edit rng: random.Rng, longest: Duration) -> Planner {
 
 // Experience ends with the bin that holds the longest job, which is at most 2% later.
 fn gaps_beyond(longest: Duration, checks: [Duration]) -> List<Gap> {
-  gaps = List.filled_by(checks.size - 1, i => Gap {
-    start: checks[i],
-    length: checks[i + 1] - checks[i],
-  })
-
+  lengths = gaps_between(checks)
+  gaps = List.filled_by(lengths.size, i => Gap { start: checks[i], length: lengths[i] })
   gaps.filter(gap => gap.start >= longest * 102 / 100)
 }
 
@@ -45,7 +41,7 @@ test "with loose limits, each gap beyond experience is longer than the one befor
   longest = rng.between(1, 10.pow(rng.between(1, 5))) * 100ms
   deadline = longest * rng.between(100, 1000)
   limits = Limits { budget: rng.between(3, 40), min_gap: 0s, max_gap: deadline, deadline }
-  expect_growing(gaps_beyond(longest, taught(edit rng, longest).plan("export", limits)))
+  expect_growing(gaps_beyond(longest, random_planner(edit rng, longest).plan("export", limits)))
 }
 
 test "with loose limits, the gaps grow just the same for a job that's taken over" (seed: u32) {
@@ -54,7 +50,7 @@ test "with loose limits, the gaps grow just the same for a job that's taken over
   now = longest * rng.between(2, 10.pow(rng.between(1, 4)))
   deadline = now * rng.between(100, 1000)
   limits = Limits { budget: rng.between(3, 40), min_gap: 0s, max_gap: deadline, deadline }
-  job = taught(edit rng, longest).take_over("export", now, limits)
+  job = random_planner(edit rng, longest).take_over("export", now, limits)
   expect_growing(gaps_beyond(longest, checks_to_come(job)))
 }
 
@@ -73,7 +69,7 @@ test "with any limits, a gap doubles as the wait grows fivefold, unless a limit 
     deadline,
   }
 
-  gaps = gaps_beyond(longest, taught(edit rng, longest).plan("export", limits))
+  gaps = gaps_beyond(longest, random_planner(edit rng, longest).plan("export", limits))
   for gap in gaps {
     if gap.length < limits.min_gap * 5 / 4 { continue }
     later = gaps.first_where(later => later.start >= gap.start * 5) else break
