@@ -13,9 +13,8 @@ import ./src/evidence
 import ./src/forecast { share_not_done }
 import ./src/histogram { Histogram }
 import ./src/job as jobs
-import ./src/limits { Micros }
+import ./src/limits { Micros, Progress }
 import ./src/plan as planning
-import ./src/progress { Progress }
 
 pub type Limits = limits.Limits
 pub type Impossible = limits.Impossible

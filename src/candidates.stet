@@ -2,8 +2,9 @@
 
 must not panic
 
+import ./bounds { Bounds }
 import ./forecast { Curve }
-import ./limits { Bounds, Micros }
+import ./limits { Micros }
 import ./route { even_route }
 import ./search { are_candidates, is_route_among }
 
@@ -25,9 +26,9 @@ pub fn candidates(curve: Curve, bounds: Bounds) -> List<Micros> {
   ordered
 }
 
-// The start, the deadline and each of these times that's between them and not past, once each.
+// The origin, the deadline and each of these times that's between them and not past, once each.
 fn in_order(take times: List<Micros>, bounds: Bounds) -> List<Micros> {
-  claim result.size >= 2 and result[0] == bounds.start and result[1] >= bounds.now
+  claim result.size >= 2 and result[0] == bounds.origin and result[1] >= bounds.now
   claim result[result.size - 1] == bounds.deadline
   claim every j in 0..result.size {
     every i in 0..j { result[i] < result[j] }
@@ -35,10 +36,10 @@ fn in_order(take times: List<Micros>, bounds: Bounds) -> List<Micros> {
 
   claim every at in old times { at < bounds.now or at > bounds.deadline or result.has(at) }
 
-  times.retain(at => bounds.start < at and bounds.now <= at < bounds.deadline)
+  times.retain(at => bounds.origin < at and bounds.now <= at < bounds.deadline)
   times.sort()
   times.dedup()
-  [bounds.start] + times + [bounds.deadline]
+  [bounds.origin] + times + [bounds.deadline]
 }
 
 // Adds up to `count` times, each a gap after the last, and all before the deadline.
@@ -62,18 +63,18 @@ const quiet_run_offsets = 16
 // Runs of maximum gaps cross a quiet stretch with the fewest checks. One leads to the deadline, and
 // the others suit a stretch between two busy ones.
 fn add_for_quiet_stretches(edit times: List<Micros>, bounds: Bounds) {
-  to_deadline = (bounds.deadline - bounds.start) % bounds.max_gap
-  add_run(edit times, bounds.start + to_deadline, bounds.max_gap, bounds)
+  to_deadline = (bounds.deadline - bounds.origin) % bounds.max_gap
+  add_run(edit times, bounds.origin + to_deadline, bounds.max_gap, bounds)
   for i in 0..quiet_run_offsets {
     offset = bounds.max_gap / quiet_run_offsets * i
-    add_run(edit times, bounds.start + offset, bounds.max_gap, bounds)
+    add_run(edit times, bounds.origin + offset, bounds.max_gap, bounds)
   }
 }
 
 // The times where jobs finish, and each of those a minimum gap later. That gap can push a check out
 // of a busy bin, into a quiet one with few times of its own.
 fn add_for_busy_stretches(edit times: List<Micros>, curve: Curve, bounds: Bounds) {
-  times.push(bounds.start + bounds.min_gap)
+  times.push(bounds.origin + bounds.min_gap)
   for at in where_jobs_finish(curve, bounds) {
     times.push(at)
     if at + bounds.min_gap < bounds.deadline { times.push(at + bounds.min_gap) }
@@ -162,7 +163,7 @@ fn add_for_tight_gaps(edit times: List<Micros>, bounds: Bounds) {
   slack = bounds.max_gap - bounds.min_gap
   min_gaps = min(bounds.max_gap.ceil_div(slack), most_min_gaps)
   var earliest = List<Micros>()
-  add_run(edit earliest, bounds.start + bounds.min_gap, bounds.min_gap, bounds, min_gaps)
+  add_run(edit earliest, bounds.origin + bounds.min_gap, bounds.min_gap, bounds, min_gaps)
 
   step = bounds.max_gap.ceil_div(steps_per_gap)
   for from in earliest {

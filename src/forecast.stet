@@ -2,8 +2,9 @@
 
 must not panic
 
+import ./bounds { Bounds }
 import ./histogram { Bin, Edge, Histogram, Weight, next_edge, one_job }
-import ./limits { Bounds, Micros }
+import ./limits { Micros }
 
 pub data Point { at: Edge, running: F64 }
 

@@ -7,7 +7,7 @@ fn Curve.is_near(self, at: Duration, chance: F64) -> Bool {
 }
 
 fn an_hour() -> Bounds {
-  Limits { budget: 10, min_gap: 10s, max_gap: 1h, deadline: 1h }.bounds()
+  Bounds(Limits { budget: 10, min_gap: 10s, max_gap: 1h, deadline: 1h })
 }
 
 test "the chance falls evenly over each job's span" {

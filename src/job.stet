@@ -5,8 +5,7 @@ must not panic
 
 import json { Json }
 import ./evidence { BadReport, Evidence, Status }
-import ./limits { Limits, Micros }
-import ./progress { Progress }
+import ./limits { Limits, Micros, Progress }
 
 pub type Job {
   pub readonly kind: Text,

@@ -1,8 +1,7 @@
-// What a caller asks of a plan, and whether any plan can deliver it.
+// What a caller asks of a plan, and the terms in which claims say whether a plan delivers it. The
+// rules are stated for a job that's under way, and a new job's are those at time zero.
 
 must not panic
-
-import ./progress { Progress, limits_with_further_checks_can_be_met }
 
 // A time since a job's start, in microseconds. It has the range of a Duration that isn't negative.
 pub type Micros = Int where 0 <= it <= 1 << 60
@@ -13,9 +12,6 @@ pub data Limits {
   max_gap: Duration,
   deadline: Duration,  // When to make the last check, counted from the job's start.
 }
-
-// Planning takes time and memory for each check, so the maximum gap may force no more than this.
-const most_forced_checks = 200_000
 
 // Why no plan can meet some limits, or none that's small enough to make.
 pub type Impossible =
@@ -41,11 +37,27 @@ pub Impossible is Shown {
   }
 }
 
-// Says what it means for a plan to meet the limits. Only claims use it.
-pub spec fn Limits.are_met_by(self, checks: [Duration]) -> Bool {
-  1 <= checks.size <= @budget
-    and checks[checks.size - 1] == @deadline
-    and every i in 0..checks.size { @allow_gap(gap_before(checks, i)) }
+// How far a job has got when its checks are planned. The defaults are for a job that's just
+// starting.
+pub data Progress {
+  now: Duration = 0s,
+  checked_at: Micros = 0,  // The latest check, whether or not it was answered, or else the start.
+  checks_made: Size = 0,
+}
+
+// Says what it means for the checks that are still to come to meet the limits.
+pub spec fn Progress.meets(self, limits: Limits, checks: [Duration]) -> Bool {
+  1 <= checks.size <= limits.budget - @checks_made
+    and checks[checks.size - 1] == limits.deadline
+    and @allows_first(limits, checks[0])
+    and every i in 1..checks.size { limits.allow_gap(gap_before(checks, i)) }
+}
+
+// Only a check that's due right now may be more than the maximum gap after the latest.
+spec fn Progress.allows_first(self, limits: Limits, due: Duration) -> Bool {
+  gap = due.micros() - @checked_at
+  if due == @now { return limits.allow_gap(min(gap, limits.max_gap.micros())) }
+  due > @now and limits.allow_gap(gap)
 }
 
 pub spec fn Limits.allow_gap(self, micros: Int) -> Bool {
@@ -58,76 +70,66 @@ pub spec fn gap_before(checks: [Duration], i: Int) -> Int {
   checks[i].micros() - if i == 0 { 0 } else { checks[i - 1].micros() }
 }
 
-// Limits that some plan can meet, in microseconds. Any number of checks from `fewest` to `most` can
-// reach the deadline, and is within the budget.
-pub data Bounds {
-  start: Micros = 0,  // The first gap is measured from here.
-  now: Micros = 0,    // No check may come before this.
-  min_gap: Micros,
-  max_gap: Micros,
-  deadline: Micros,
-  fewest: Micros,
-  most: Micros,
-}
-  where 1 <= min_gap <= max_gap
-    and 1 <= fewest <= most
-    and start <= now <= start + max_gap
-    and (most - 1) * min_gap <= deadline - max(now, start + min_gap)
-    and deadline - start <= fewest * max_gap
-
-internal fn Limits.bounds(self, from: Progress = Progress {}) -> Bounds fails Impossible {
-  claim fails == not from.can_meet(self)
-  claim if succeeds {
-    result.min_gap == max(@min_gap.micros(), 1)
-      and result.max_gap == @max_gap.micros()
-      and result.deadline == @deadline.micros()
-      and result.most <= @budget - from.checks_made
-      and result.now == from.now.micros()
-      and result.start == from.latest_first(self) - @max_gap.micros()
-  }
-
-  claim if fails :deadline_too_far(furthest) { from.reaches_just_to(self, furthest) }
-
-  now = from.now.micros()
-  if now < from.checked_at { fail :now_too_early }
-
-  // Checks strictly increase, so there's a smallest gap even if the caller wants none.
-  min_gap = max(@min_gap.micros(), 1)
-  max_gap = @max_gap.micros()
-  deadline = @deadline.micros()
-  if max_gap < min_gap { fail :no_gap_allowed }
-
-  // If the maximum gap has passed, the first gap is taken to be one that runs out just now. That
-  // leaves the first check no other time, so it doesn't matter that none was made at `start`.
-  start = max(from.checked_at, now - max_gap)
-  earliest = max(now, start + min_gap)
-  if deadline < earliest { fail :deadline_too_soon }
-
-  fewest = (deadline - start).ceil_div(max_gap)
-  room = 1 + (deadline - earliest) / min_gap
-  if fewest > room { fail :deadline_between_checks }
-  if from.checks_made + fewest > @budget { fail :budget_too_small(from.checks_made + fewest) }
-  if fewest > most_forced_checks {
-    fail :deadline_too_far(start * 1us + @max_gap * most_forced_checks)
-  }
-
-  most = min(room, @budget - from.checks_made)
-  Bounds { start, now, min_gap, max_gap, deadline, fewest, most }
+// The arithmetic behind a refusal. The lemma below shows that, given a valid time, it turns away no
+// limits that 200,000 further checks or fewer could meet.
+pub spec fn Progress.can_meet(self, limits: Limits) -> Bool {
+  min_gap = max(limits.min_gap.micros(), 1)
+  if @now.micros() < @checked_at or limits.max_gap.micros() < min_gap { return false }
+  beyond_first = max(0, limits.deadline.micros() - @latest_first(limits))
+  fewest = 1 + beyond_first.ceil_div(limits.max_gap.micros())
+  fewest <= min(limits.budget - @checks_made, 200_000)
+    and @earliest_first(limits) + (fewest - 1) * min_gap <= limits.deadline.micros()
 }
 
-// The arithmetic behind a refusal. The lemma below shows that it turns away no valid plan of
-// 200,000 checks or fewer.
-pub spec fn Limits.are_possible(self) -> Bool {
-  min_gap = max(@min_gap.micros(), 1)
-  if @max_gap.micros() < min_gap or @deadline.micros() < min_gap { return false }
-  fewest = @deadline.micros().ceil_div(@max_gap.micros())
-  fewest <= min(@budget, 200_000) and fewest * min_gap <= @deadline.micros()
+spec fn Progress.earliest_first(self, limits: Limits) -> Int {
+  max(@now.micros(), @checked_at + max(limits.min_gap.micros(), 1))
 }
 
-// Says that a deadline is 200,000 maximum gaps away, and that a caller who takes it gets a plan.
+pub spec fn Progress.latest_first(self, limits: Limits) -> Int {
+  max(@now.micros(), @checked_at + limits.max_gap.micros())
+}
+
+// Says that a deadline is as far as 200,000 more checks can reach, and that a caller who takes it
+// gets a plan.
+pub spec fn Progress.reaches_just_to(self, limits: Limits, furthest: Duration) -> Bool {
+  furthest.micros() == @latest_first(limits) + 199_999 * limits.max_gap.micros()
+    and @can_meet(Limits { ..limits, deadline: furthest })
+}
+
+pub proof fn limits_with_further_checks_can_be_met(
+  from: Progress,
+  limits: Limits,
+  checks: [Duration],
+) {
+  require from.now.micros() >= from.checked_at, from.meets(limits, checks), checks.size <= 200_000
+  claim from.can_meet(limits)
+
+  gaps_add_up(from, limits, checks, checks.size - 1)
+}
+
+proof fn gaps_add_up(from: Progress, limits: Limits, checks: [Duration], i: Int) {
+  require from.meets(limits, checks), 0 <= i < checks.size
+  claim from.earliest_first(limits) + i * max(limits.min_gap.micros(), 1) <= checks[i].micros()
+  claim checks[i].micros() <= from.latest_first(limits) + i * limits.max_gap.micros()
+
+  if i > 0 { gaps_add_up(from, limits, checks, i - 1) }
+}
+
+// The same rules for a new job, which has made no progress. Callers can use these in their claims.
+pub spec fn Limits.are_met_by(self, checks: [Duration]) -> Bool {
+  // At time zero, the first gap is no exception.
+  claim result
+    == (1 <= checks.size <= @budget
+      and checks[checks.size - 1] == @deadline
+      and every i in 0..checks.size { @allow_gap(gap_before(checks, i)) })
+
+  Progress {}.meets(self, checks)
+}
+
+pub spec fn Limits.are_possible(self) -> Bool { Progress {}.can_meet(self) }
+
 pub spec fn Limits.reach_just_to(self, furthest: Duration) -> Bool {
-  furthest.micros() == 200_000 * @max_gap.micros()
-    and Limits { ..self, deadline: furthest }.are_possible()
+  Progress {}.reaches_just_to(self, furthest)
 }
 
 pub proof fn limits_with_a_plan_are_possible(limits: Limits, checks: [Duration]) {

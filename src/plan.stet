@@ -2,11 +2,11 @@
 
 must not panic
 
+import ./bounds { Bounds }
 import ./candidates { candidates }
 import ./forecast { forecast }
 import ./histogram { Histogram }
-import ./limits { Bounds, Impossible, Limits, Micros, gap_before }
-import ./progress { Progress }
+import ./limits { Impossible, Limits, Micros, Progress, gap_before }
 import ./route { is_route, widened }
 import ./search { best_route }
 
@@ -30,7 +30,7 @@ pub fn plan(histogram: Histogram, limits: Limits, from: Progress = Progress {}) 
 
   // The forecast already makes the best gaps grow beyond all experience. But the search has only so
   // many candidates, and its gaps can wobble.
-  bounds = limits.bounds(from)
+  bounds = Bounds(limits, from)
   route = widened(plan_route(histogram, bounds), max(histogram.experience(), bounds.now), bounds)
   route[1..].map(at => at * 1us)
 }

@@ -111,7 +111,7 @@ fn expect_near_best(seed: u32, factor: F64 = 1.1) {
   (histogram, limits) = random_case(seed)
   expect_within(limits, plan(histogram, limits))
 
-  bounds = limits.bounds()
+  bounds = Bounds(limits)
   curve = forecast(histogram, bounds)
   wait = expected_wait(plan_route(histogram, bounds), curve)
   expect wait <= expected_wait(even_route(bounds, bounds.most), curve) * (1.0 + 1e-9)
@@ -136,12 +136,13 @@ test "a quiet stretch between two clusters is crossed by maximum gaps" {
   expect_near_best(3389063232, 1.03)
 }
 
-// The start, and each later multiple of `unit` that some run of allowed gaps ends on.
+// The origin, and each later multiple of `unit` that some run of allowed gaps ends on.
 fn reachable_times(bounds: Bounds, unit: Int) -> List<Micros> {
-  var times: List<Micros> = [bounds.start]
+  var times: List<Micros> = [bounds.origin]
   for gaps in 1..=bounds.most {
-    first = max(bounds.start + gaps * bounds.min_gap, max(bounds.now, times[times.size - 1] + unit))
-    last = min(bounds.start + gaps * bounds.max_gap, bounds.deadline)
+    first =
+      max(bounds.origin + gaps * bounds.min_gap, max(bounds.now, times[times.size - 1] + unit))
+    last = min(bounds.origin + gaps * bounds.max_gap, bounds.deadline)
     for at in first..last + 1 by unit { times.push(Micros(at)) }
   }
 
@@ -178,7 +179,7 @@ test "with tight gaps, a plan or a replan is close to the best among all reachab
     )
   }
 
-  bounds = limits.bounds(Progress { now, checked_at: Micros(checked_at.micros()) })
+  bounds = Bounds(limits, Progress { now, checked_at: Micros(checked_at.micros()) })
   histogram = histogram_of(jobs)
   curve = forecast(histogram, bounds)
   best = best_route(reachable_times(bounds, unit.micros()), curve, bounds)
@@ -188,8 +189,8 @@ test "with tight gaps, a plan or a replan is close to the best among all reachab
 
 test "widening leaves a plan's wait no worse" (seed: u32) {
   (histogram, limits) = random_case(seed)
-  curve = forecast(histogram, limits.bounds())
+  curve = forecast(histogram, Bounds(limits))
   route = [Micros(0)] + plan(histogram, limits).map(at => Micros(at.micros()))
-  unsorted = plan_route(histogram, limits.bounds())
+  unsorted = plan_route(histogram, Bounds(limits))
   expect expected_wait(route, curve) <= expected_wait(unsorted, curve) * (1.0 + 1e-9)
 }

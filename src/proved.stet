@@ -4,7 +4,7 @@ must terminate
 
 import ../pollplan { BadReport, Job, Limits, Planner, Status }
 import ./job as jobs { has_plan, progress_of }
-import ./progress { Progress }
+import ./limits { Progress }
 
 // A caller who's always on time is asked for exactly the plan's checks, while the job runs.
 pub fn checks_asked_for(planner: Planner, kind: Str, limits: Limits) -> List<Duration> {

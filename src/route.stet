@@ -1,14 +1,15 @@
-// A route is the start of its first gap, followed by the times of a job's checks.
+// A route is the origin of its first gap, followed by the times of a job's checks.
 
 must not panic
 
+import ./bounds { Bounds }
 import ./forecast { Curve }
-import ./limits { Bounds, Micros }
+import ./limits { Micros }
 
-// Says that the times lead from the start to the deadline by allowed gaps, however many there are.
+// Says that the times lead from the origin to the deadline by allowed gaps, however many there are.
 pub spec fn is_route(times: [Micros], bounds: Bounds) -> Bool {
   times.size >= 2
-    and times[0] == bounds.start
+    and times[0] == bounds.origin
     and times[1] >= bounds.now
     and times[times.size - 1] == bounds.deadline
     and (every time in times { time <= bounds.deadline })
@@ -33,11 +34,11 @@ pub fn even_route(bounds: Bounds, checks: Int) -> List<Micros> {
   require bounds.fewest <= checks <= bounds.most
   claim is_route(result, bounds) and result.size == checks + 1
 
-  if bounds.start + (bounds.deadline - bounds.start) / checks >= bounds.now {
-    return evenly_from(bounds.start, checks, bounds)
+  if bounds.origin + (bounds.deadline - bounds.origin) / checks >= bounds.now {
+    return evenly_from(bounds.origin, checks, bounds)
   }
 
-  [bounds.start] + evenly_from(bounds.now, checks - 1, bounds)
+  [bounds.origin] + evenly_from(bounds.now, checks - 1, bounds)
 }
 
 // Divides the time from `from` to the deadline into this many gaps.

@@ -9,8 +9,9 @@ must not panic
 
 part proofs/search
 
+import ./bounds { Bounds }
 import ./forecast { Curve, Point }
-import ./limits { Bounds, Micros }
+import ./limits { Micros }
 import ./route { even_route, expected_wait, is_route, splice }
 
 // A time at which a check could be made, and the chance that the job is running then.
@@ -48,11 +49,11 @@ pub fn best_route(candidates: [Micros], curve: Curve, bounds: Bounds) -> List<Mi
   splice(few, many, bounds.most, bounds)
 }
 
-// Says that the times are the start and then increase from now to the deadline, and that some of
+// Says that the times are the origin and then increase from now to the deadline, and that some of
 // them make a route.
 pub spec fn are_candidates(times: [Micros], bounds: Bounds) -> Bool {
   times.size >= 2
-    and times[0] == bounds.start
+    and times[0] == bounds.origin
     and times[1] >= bounds.now
     and times[times.size - 1] == bounds.deadline
     and (every j in 0..times.size {
@@ -78,7 +79,7 @@ fn cheapest_route(stops: [Stop], bounds: Bounds, price: F64) -> List<Micros> {
   proved require are_candidates(times_of(stops), bounds)
   claim is_route(result, bounds)
 
-  prove stops.size >= 2 and stops[0].at == bounds.start and stops[1].at >= bounds.now
+  prove stops.size >= 2 and stops[0].at == bounds.origin and stops[1].at >= bounds.now
 
   // The stops are in order, so the latest one that's been reached is also the nearest.
   prove every j in 0..stops.size {
@@ -89,7 +90,7 @@ fn cheapest_route(stops: [Stop], bounds: Bounds, price: F64) -> List<Micros> {
 
   // The wait up to now is the same for every route, and is left out. For a job that's long overdue,
   // it's so much larger than the rest that rounding would hide the difference between routes.
-  costs[0] = F64(bounds.start - bounds.now) * stops[0].running
+  costs[0] = F64(bounds.origin - bounds.now) * stops[0].running
 
   var departures = Deque<Departure>(), offered = 0
   for index, stop in stops {
@@ -181,7 +182,8 @@ fn overtaking_time(earlier: Departure, later: Departure, bounds: Bounds) -> Int 
 fn trace_back(previous: [Size?], stops: [Stop], bounds: Bounds) -> List<Micros> {
   proved require are_links(previous, stops, bounds), is_reached(previous, stops.size - 1)
   proved require stops.size >= 2, stops[stops.size - 1].at == bounds.deadline
-  proved require stops[0].at == bounds.start, every i in 1..stops.size { stops[i].at >= bounds.now }
+  proved require stops[0].at == bounds.origin,
+    every i in 1..stops.size { stops[i].at >= bounds.now }
   claim is_route(result, bounds)
 
   var index = stops.size - 1, times: List<Micros> = [bounds.deadline]

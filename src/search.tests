@@ -7,7 +7,7 @@ import ./limits { Limits }
 fn every_ms(deadline: Int) -> List<Micros> { List.filled_by(deadline + 1, ms => Micros(ms * 1000)) }
 
 fn route_in_ms(jobs: [Evidence], budget: Int, min_gap: Duration, max_gap: Duration) -> List<Int> {
-  bounds = Limits { budget, min_gap, max_gap, deadline: 60ms }.bounds()
+  bounds = Bounds(Limits { budget, min_gap, max_gap, deadline: 60ms })
   best_route(every_ms(60), share_not_done(histogram_of(jobs)), bounds).map(at => at / 1000)
 }
 
@@ -26,11 +26,11 @@ test "the gaps overrule the best places" {
   expect route_in_ms(jobs, 3, 1ms, 22ms) == [0, 16, 38, 60]
 }
 
-test "a route from a later start looks first for the jobs that have finished since" {
+test "a route from a later origin looks first for the jobs that have finished since" {
   curve =
     share_not_done(histogram_of([finished(9ms, 10ms), finished(19ms, 20ms), finished(39ms, 40ms)]))
   bounds = Bounds {
-    start: 15_000,
+    origin: 15_000,
     now: 25_000,
     min_gap: 1000,
     max_gap: 60_000,
@@ -39,7 +39,7 @@ test "a route from a later start looks first for the jobs that have finished sin
     most: 3,
   }
 
-  candidates = [bounds.start] + every_ms(60)[25..]
+  candidates = [bounds.origin] + every_ms(60)[25..]
   expect best_route(candidates, curve, bounds) == [15_000, 25_000, 40_000, 60_000]
 }
 
@@ -75,12 +75,12 @@ test "no route waits less than the one that's found" (seed: u32, has_surprises: 
   gap = rng.between(1, 7)
   (min_gap, max_gap) = (rng.between(1, gap), gap + rng.below(30))
   (budget, deadline) = (checks + rng.below(10), checks * gap)
-  bounds = Limits {
+  bounds = Bounds(Limits {
     budget,
     min_gap: min_gap * 1ms,
     max_gap: max_gap * 1ms,
     deadline: deadline * 1ms,
-  }.bounds()
+  })
 
   // Without surprises the curve has level stretches, and so there are many ties.
   histogram = histogram_of(jobs)

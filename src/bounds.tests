@@ -3,18 +3,18 @@ fn limits(budget: Int, min_gap: Duration, max_gap: Duration, deadline: Duration)
 }
 
 test "bounds say how many checks can reach the deadline" {
-  bounds = limits(10, 2s, 25s, 1m).bounds()
+  bounds = Bounds(limits(10, 2s, 25s, 1m))
   expect (bounds.fewest, bounds.most) == (3, 10)
-  expect limits(Int.max_value(), 2s, 25s, 1m).bounds().most == 30
+  expect Bounds(limits(Int.max_value(), 2s, 25s, 1m)).most == 30
 }
 
 test "a refusal says what's wrong" {
-  expect limits(10, 5s, 4s, 1m).bounds() fails :no_gap_allowed
-  expect limits(10, 0s, 0s, 1m).bounds() fails :no_gap_allowed
-  expect limits(10, 5s, 9s, 4s).bounds() fails :deadline_too_soon
-  expect limits(10, 0s, 9s, 0s).bounds() fails :deadline_too_soon
-  expect limits(10, 9s, 10s, 25s).bounds() fails :deadline_between_checks
-  expect limits(each(-1, 0, 5), 1s, 10s, 1m).bounds() fails :budget_too_small(6)
+  expect Bounds(limits(10, 5s, 4s, 1m)) fails :no_gap_allowed
+  expect Bounds(limits(10, 0s, 0s, 1m)) fails :no_gap_allowed
+  expect Bounds(limits(10, 5s, 9s, 4s)) fails :deadline_too_soon
+  expect Bounds(limits(10, 0s, 9s, 0s)) fails :deadline_too_soon
+  expect Bounds(limits(10, 9s, 10s, 25s)) fails :deadline_between_checks
+  expect Bounds(limits(each(-1, 0, 5), 1s, 10s, 1m)) fails :budget_too_small(6)
 }
 
 expect "{Impossible.budget_too_small(6)}" == "it takes a budget of at least 6 to reach the deadline"
@@ -24,10 +24,10 @@ expect "{Impossible.deadline_too_far(200_000s)}"
 
 test "a far deadline is the reason only if nothing else is wrong" {
   far = 200_000 * 1m + 1us
-  expect limits(each(200_001, Int.max_value()), 1s, 1m, far).bounds() fails :deadline_too_far(_)
-  expect limits(each(1000, 200_000), 1s, 1m, far).bounds() fails :budget_too_small(200_001)
-  expect limits(Int.max_value(), 10s, 10s, 2_000_005s).bounds() fails :deadline_between_checks
-  expect limits(Int.max_value(), 2m, 1m, far).bounds() fails :no_gap_allowed
+  expect Bounds(limits(each(200_001, Int.max_value()), 1s, 1m, far)) fails :deadline_too_far(_)
+  expect Bounds(limits(each(1000, 200_000), 1s, 1m, far)) fails :budget_too_small(200_001)
+  expect Bounds(limits(Int.max_value(), 10s, 10s, 2_000_005s)) fails :deadline_between_checks
+  expect Bounds(limits(Int.max_value(), 2m, 1m, far)) fails :no_gap_allowed
 }
 
 // Tries every run of gaps.
@@ -48,7 +48,7 @@ test "small limits are refused exactly when a full search finds no plan" {
         for deadline in -1..=13 {
           asked = limits(budget, min_gap * 1us, max_gap * 1us, deadline * 1us)
           is_accepted = {
-            _ = asked.bounds()
+            _ = Bounds(asked)
             true
           } catch _ {
             false
@@ -63,14 +63,14 @@ test "small limits are refused exactly when a full search finds no plan" {
 
 test "a time before the latest check is refused before anything else" {
   from = each(Progress { now: -1us }, Progress { now: 9us, checked_at: 10, checks_made: 1 })
-  expect limits(each(0, 10), each(1s, 1h), 25s, 1m).bounds(from) fails :now_too_early
+  expect Bounds(limits(each(0, 10), each(1s, 1h), 25s, 1m), from) fails :now_too_early
 }
 
 test "a count of checks doesn't overflow the smallest or the largest budget" {
   from = Progress { now: 1s, checked_at: 1_000_000, checks_made: 1 << 56 }
-  expect limits(Int.min_value(), 1s, 1m, 1m).bounds(from) fails :budget_too_small(needed)
+  expect Bounds(limits(Int.min_value(), 1s, 1m, 1m), from) fails :budget_too_small(needed)
     and needed == (1 << 56) + 1
-  expect limits(Int.max_value(), 1s, 1m, 1m).bounds(from).most == 59
+  expect Bounds(limits(Int.max_value(), 1s, 1m, 1m), from).most == 59
 }
 
 // Tries every first check, and every run of gaps after it. Times are in microseconds.
@@ -119,7 +119,7 @@ test "a job that's under way is refused just when a full search says, and for it
         for deadline in -1..=13 {
           asked = limits(budget, min_gap * 1us, max_gap * 1us, deadline * 1us)
           refusal: Impossible? = {
-            _ = asked.bounds(from)
+            _ = Bounds(asked, from)
             none
           } catch reason {
             reason
