@@ -66,7 +66,7 @@ pub fn Planner.take_over(self, kind: Str, now: Duration, within: Limits) -> Job 
   claim if fails :deadline_too_far(furthest) { Progress { now }.reaches_just_to(within, furthest) }
   claim if succeeds {
     checks = planning.plan(@histogram(kind), within, Progress { now })
-    jobs.is_new_at(result, now, kind, within, checks)
+    jobs.has_plan(result, now, within, checks) and jobs.has_no_past(result, kind)
   }
 
   jobs.start(kind, within, planning.plan(@histogram(kind), within, Progress { now }), now)

@@ -29,38 +29,9 @@ pub Job is Json { is_saved = true }
 
 pub fn start(kind: Str, limits: Limits, checks: [Duration], now: Duration = 0s) -> Job {
   proved require Progress { now }.can_meet(limits), Progress { now }.meets(limits, checks)
-  claim is_new_at(result, now, kind, limits, checks)
+  claim has_plan(result, now, limits, checks) and has_no_past(result, kind)
 
-  Job {
-    kind,
-    evidence: Evidence(),
-    checks_made: 0,
-    budget: limits.budget,
-    min_gap: max(limits.min_gap.micros(), 1),
-    max_gap: limits.max_gap.micros(),
-    checked_at: 0,
-    planned: checks.map(at => Micros(at.micros())),
-    planned_at: now.micros(),
-  }
-}
-
-// Says that this job has just these checks ahead of it, and none behind it.
-pub spec fn Job.is_new(self, kind: Str, limits: Limits, checks: [Duration]) -> Bool {
-  is_new_at(self, 0s, kind, limits, checks)
-}
-
-pub spec fn is_new_at(
-  job: Job,
-  now: Duration,
-  kind: Str,
-  limits: Limits,
-  checks: [Duration],
-) -> Bool {
-  job.kind == kind
-    and job.evidence.is_empty()
-    and job.checks_made == 0
-    and job.checked_at == 0
-    and has_plan(job, now, limits, checks)
+  planned_job(kind, Evidence(), Progress { now }, limits, checks)
 }
 
 pub fn progress_of(job: Job, now: Duration) -> Progress {
@@ -75,14 +46,39 @@ pub fn replan(edit job: Job, now: Duration, limits: Limits, checks: [Duration]) 
   proved require progress_of(job, now).can_meet(limits), progress_of(job, now).meets(limits, checks)
   claim has_plan(job, now, limits, checks) and has_same_past(job, old job)
 
-  job = Job {
-    ..job,
+  job = planned_job(job.kind, job.evidence, progress_of(job, now), limits, checks)
+}
+
+// A job that has got this far, and has these checks still to come.
+fn planned_job(
+  kind: Str,
+  evidence: Evidence,
+  from: Progress,
+  limits: Limits,
+  checks: [Duration],
+) -> Job {
+  proved require from.can_meet(limits), from.meets(limits, checks)
+
+  Job {
+    kind,
+    evidence,
+    checks_made: from.checks_made,
     budget: limits.budget,
     min_gap: max(limits.min_gap.micros(), 1),
     max_gap: limits.max_gap.micros(),
+    checked_at: from.checked_at,
     planned: checks.map(at => Micros(at.micros())),
-    planned_at: now.micros(),
+    planned_at: from.now.micros(),
   }
+}
+
+// Says that this job has just these checks ahead of it, planned at its start, and none behind it.
+pub spec fn Job.is_new(self, kind: Str, limits: Limits, checks: [Duration]) -> Bool {
+  has_plan(self, 0s, limits, checks) and has_no_past(self, kind)
+}
+
+pub spec fn has_no_past(job: Job, kind: Str) -> Bool {
+  job.kind == kind and job.evidence.is_empty() and job.checks_made == 0 and job.checked_at == 0
 }
 
 pub spec fn has_same_past(job: Job, before: Job) -> Bool {
