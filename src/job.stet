@@ -27,6 +27,9 @@ pub type Job {
 
 pub Job is Json { is_saved = true }
 
+// A job's count of checks is a Size, and this is the largest.
+pub const most_checks_counted = 1 << 56
+
 pub fn start(kind: Str, limits: Limits, checks: [Duration], now: Duration = 0s) -> Job {
   proved require Progress { now }.can_meet(limits), Progress { now }.meets(limits, checks)
   claim has_plan(result, now, limits, checks) and has_no_past(result, kind)
@@ -132,7 +135,8 @@ pub fn Job.is_done(self) -> Bool {
 pub fn Job.report(edit self, elapsed: Duration, status: Status, finished_at: Duration? = none)
     fails BadReport {
   claim if succeeds { @counts_check(old self, elapsed.micros()) } else { identical(self, old self) }
-  claim succeeds == ((old @evidence).allows(elapsed, status) and old @checks_made < 1 << 56)
+  claim succeeds
+    == ((old @evidence).allows(elapsed, status) and old @checks_made < most_checks_counted)
   claim if succeeds { @evidence.follows(old @evidence, elapsed, status) }
   claim if succeeds {
     @evidence.keeps_earliest_finish(old @evidence, status, finished_at)
@@ -146,7 +150,7 @@ pub fn Job.report(edit self, elapsed: Duration, status: Status, finished_at: Dur
 
 // Reports a check that failed to get a status. It uses up a check, and teaches nothing.
 pub fn Job.report_no_answer(edit self, elapsed: Duration) fails BadReport {
-  claim succeeds == (elapsed >= 0s and old @checks_made < 1 << 56)
+  claim succeeds == (elapsed >= 0s and old @checks_made < most_checks_counted)
   claim if succeeds { @counts_check(old self, elapsed.micros()) } else { identical(self, old self) }
   claim @evidence == old @evidence
 

@@ -1,26 +1,53 @@
-// Rules about a job's whole run, from when it's planned until `next_check` has no more to ask for.
+// Rules that take several calls to state, such as those about a job's whole run.
+//
+// The package never calls these functions, which exist only to carry claims. Each makes the calls
+// that a caller would, and is named for what its claims establish. The rules come in this order:
+// taking over, checks that are on time, checks that are late, any reports at all, and finish times.
 
 must terminate
 
 import ../pollplan { BadReport, Job, Limits, Planner, Status }
-import ./job as jobs { has_plan, progress_of }
+import ./job as jobs { has_plan, most_checks_counted, progress_of }
 import ./limits { Progress }
 
+// Half of the longest Duration, which is 18,000 years. With a later deadline, the minimum gap could
+// push a check beyond the longest Duration.
+const furthest_safe_deadline = 1 << 59
+
+// Half of what a job can count, which leaves it room for all of its new checks.
+const most_checks_before_replan = 1 << 55
+
+pub proof fn taking_over_at_zero_is_starting(planner: Planner, kind: Str, limits: Limits) {
+  claim Progress {}.can_meet(limits) == limits.are_possible()
+  claim if planner.start(kind, limits) returns started {
+    if planner.take_over(kind, 0s, limits) returns taken { taken == started }
+  }
+}
+
 // A caller who's always on time is asked for exactly the plan's checks, while the job runs.
-pub fn checks_asked_for(planner: Planner, kind: Str, limits: Limits) -> List<Duration> {
+pub fn on_time_checks_follow_a_new_plan(
+  planner: Planner,
+  kind: Str,
+  limits: Limits,
+) -> List<Duration> {
   claim if limits.are_possible() { succeeds and result == planner.plan(kind, limits) }
 
-  followed(planner.start(kind, limits), limits, planner.plan(kind, limits), 0s)
+  on_time_checks_follow_any_plan(
+    planner.start(kind, limits),
+    limits,
+    planner.plan(kind, limits),
+    0s,
+  )
 }
 
 // The same caller is asked for checks that meet the new limits, once any job has been replanned.
-pub fn checks_asked_for_next(
+pub fn on_time_checks_meet_new_limits(
   planner: Planner,
   take job: Job,
   now: Duration,
   limits: Limits,
 ) -> List<Duration> {
-  proved require not job.is_done(), job.checks_made <= 1 << 55
+  proved require not job.is_done(), job.checks_made <= most_checks_before_replan
   spec from = progress_of(old job, now)
 
   claim if from.can_meet(limits) {
@@ -28,14 +55,20 @@ pub fn checks_asked_for_next(
   }
 
   planner.replan(edit job, now, limits)
-  followed(job, limits, job.planned.map(at => at * 1us), now)
+  on_time_checks_follow_any_plan(job, limits, job.planned.map(at => at * 1us), now)
 }
 
-fn followed(take job: Job, limits: Limits, checks: [Duration], now: Duration) -> List<Duration> {
+// Both of those rest on this, which returns the checks that were asked for.
+fn on_time_checks_follow_any_plan(
+  take job: Job,
+  limits: Limits,
+  checks: [Duration],
+  now: Duration,
+) -> List<Duration> {
   spec from = progress_of(old job, now)
 
   proved require has_plan(job, now, limits, checks), progress_of(job, now).meets(limits, checks)
-  proved require not job.is_done(), job.checks_made + checks.size <= 1 << 56
+  proved require not job.is_done(), job.checks_made + checks.size <= most_checks_counted
   claim succeeds and result == checks
 
   var asked = List<Duration>()
@@ -58,16 +91,13 @@ fn followed(take job: Job, limits: Limits, checks: [Duration], now: Duration) ->
   asked
 }
 
-pub proof fn taking_over_at_zero_is_starting(planner: Planner, kind: Str, limits: Limits) {
-  claim Progress {}.can_meet(limits) == limits.are_possible()
-  claim if planner.start(kind, limits) returns started {
-    if planner.take_over(kind, 0s, limits) returns taken { taken == started }
-  }
+spec fn has_gaps_of(job: Job, limits: Limits) -> Bool {
+  job.min_gap == max(limits.min_gap.micros(), 1) and job.max_gap == limits.max_gap.micros()
 }
 
 // However late each check is made, a job that ends by the deadline is seen done, within the budget.
 // Its true duration is inside the span that's recorded.
-pub fn polled(
+pub fn late_checks_see_a_new_job_done(
   planner: Planner,
   kind: Str,
   limits: Limits,
@@ -76,17 +106,15 @@ pub fn polled(
 ) -> Job {
   proved require limits.are_possible(), 0s < duration <= limits.deadline
   proved require every delay in delays { delay >= 0s }
-
-  // That's 18,000 years. Past it, the minimum gap could push a check beyond the longest Duration.
-  proved require limits.deadline.micros() <= 1 << 59
+  proved require limits.deadline.micros() <= furthest_safe_deadline
   claim succeeds and result.checks_made <= limits.budget
   claim succeeds and was_noticed(result, duration)
 
-  poll(planner.start(kind, limits), limits, duration, delays)
+  late_checks_see_any_job_done(planner.start(kind, limits), limits, duration, delays)
 }
 
 // The same goes for any job that's been replanned, if what's known of it so far is true.
-pub fn polled_after_replan(
+pub fn late_checks_see_a_replanned_job_done(
   planner: Planner,
   take job: Job,
   now: Duration,
@@ -94,31 +122,34 @@ pub fn polled_after_replan(
   duration: Duration,
   delays: [Duration],
 ) -> Job {
-  proved require not job.is_done(), job.checks_made <= 1 << 55
-  proved require progress_of(job, now).can_meet(limits), limits.deadline.micros() <= 1 << 59
+  proved require not job.is_done(), job.checks_made <= most_checks_before_replan
+  proved require progress_of(job, now).can_meet(limits),
+    limits.deadline.micros() <= furthest_safe_deadline
   proved require job.evidence.last_running() < duration <= limits.deadline
   proved require every delay in delays { delay >= 0s }
   claim succeeds and result.checks_made <= limits.budget
   claim succeeds and was_noticed(result, duration)
 
   planner.replan(edit job, now, limits)
-  poll(job, limits, duration, delays)
+  late_checks_see_any_job_done(job, limits, duration, delays)
 }
 
-spec fn was_noticed(job: Job, duration: Duration) -> Bool {
-  job.evidence.first_done() is some(noticed) and job.evidence.last_running() < duration <= noticed
-}
-
-fn poll(take job: Job, limits: Limits, duration: Duration, delays: [Duration]) -> Job {
+// Both of those rest on this, which makes each check late by its delay.
+fn late_checks_see_any_job_done(
+  take job: Job,
+  limits: Limits,
+  duration: Duration,
+  delays: [Duration],
+) -> Job {
   proved require not job.is_done(), leads_to(job, limits.deadline)
-  proved require job.checks_made + job.planned.size <= min(limits.budget, 1 << 56)
+  proved require job.checks_made + job.planned.size <= min(limits.budget, most_checks_counted)
   proved require job.evidence.last_running() < duration <= limits.deadline
-  proved require job.min_gap <= limits.deadline.micros() <= 1 << 59
+  proved require job.min_gap <= limits.deadline.micros() <= furthest_safe_deadline
   proved require every delay in delays { delay >= 0s }
   claim succeeds and result.checks_made <= limits.budget and was_noticed(result, duration)
 
   while job.next_check() is some(due) {
-    invariant job.checks_made + job.planned.size <= min(limits.budget, 1 << 56)
+    invariant job.checks_made + job.planned.size <= min(limits.budget, most_checks_counted)
     invariant job.evidence.running_at < duration.micros()
     invariant if job.evidence.done_at is some(noticed) {
       duration.micros() <= noticed
@@ -135,13 +166,35 @@ fn poll(take job: Job, limits: Limits, duration: Duration, delays: [Duration]) -
   job
 }
 
+spec fn was_noticed(job: Job, duration: Duration) -> Bool {
+  job.evidence.first_done() is some(noticed) and job.evidence.last_running() < duration <= noticed
+}
+
+// Says that the planned checks end on the deadline, and that the maximum gap brings none forward.
+spec fn leads_to(job: Job, deadline: Duration) -> Bool {
+  job.planned.last() == deadline.micros() and every i, due in job.planned {
+    due - (if i == 0 { job.checked_at } else { job.planned[i - 1] }) <= job.max_gap
+      or due == job.planned_at
+  }
+}
+
 // A check at any time at all. It has no status if it wasn't answered.
 pub data Report { at: Duration, status: Status?, finished_at: Duration? = none }
 
+fn apply_report(edit job: Job, report: Report) {
+  status = report.status else return job.report_no_answer(report.at)
+  job.report(report.at, status, report.finished_at)
+}
+
 // Whatever is reported, in whatever order, a job is only given up on once it has been checked at or
 // after its deadline, or its budget is spent.
-pub fn reported(planner: Planner, kind: Str, limits: Limits, reports: [Report]) -> Job {
-  proved require limits.are_possible(), limits.deadline.micros() <= 1 << 59
+pub fn no_reports_end_a_new_job_early(
+  planner: Planner,
+  kind: Str,
+  limits: Limits,
+  reports: [Report],
+) -> Job {
+  proved require limits.are_possible(), limits.deadline.micros() <= furthest_safe_deadline
   claim succeeds
     and if result.next_check() is none and not result.is_done() {
       result.checked_at >= limits.deadline.micros() or result.checks_made >= limits.budget
@@ -153,7 +206,7 @@ pub fn reported(planner: Planner, kind: Str, limits: Limits, reports: [Report]) 
       job.planned.last() == limits.deadline.micros()
     }
 
-    make(edit job, report) catch _ { continue }
+    apply_report(edit job, report) catch _ { continue }
   }
 
   job
@@ -161,7 +214,7 @@ pub fn reported(planner: Planner, kind: Str, limits: Limits, reports: [Report]) 
 
 // Whatever a job has been through, and whatever is reported after it's replanned, it keeps to the
 // time and the limits that were given, and isn't given up on early.
-pub fn replanned(
+pub fn no_reports_undo_a_replan(
   planner: Planner,
   take job: Job,
   now: Duration,
@@ -179,7 +232,7 @@ pub fn replanned(
   claim if succeeds
       and result.next_check() is none
       and not result.is_done()
-      and limits.deadline.micros() <= 1 << 59 {
+      and limits.deadline.micros() <= furthest_safe_deadline {
     result.checked_at >= limits.deadline.micros() or result.checks_made >= limits.budget
   }
 
@@ -192,21 +245,21 @@ pub fn replanned(
       job.planned.last() == limits.deadline.micros()
     }
 
-    make(edit job, report) catch _ { continue }
+    apply_report(edit job, report) catch _ { continue }
   }
 
   job
 }
 
 // Two reports leave a job the same, whichever of them arrives first.
-pub fn is_order_ignored(job: Job, first: Report, second: Report) -> Bool {
+pub fn order_of_reports_is_ignored(job: Job, first: Report, second: Report) -> Bool {
   claim if succeeds { result }
 
   var forward = job, backward = job
-  make(edit forward, first)
-  make(edit forward, second)
-  make(edit backward, second)
-  make(edit backward, first)
+  apply_report(edit forward, first)
+  apply_report(edit forward, second)
+  apply_report(edit backward, second)
+  apply_report(edit backward, first)
 
   // The count and the latest check are the same either way, and they decide what's still planned.
   prove forward.checked_at == backward.checked_at and forward.checks_made == backward.checks_made
@@ -214,25 +267,6 @@ pub fn is_order_ignored(job: Job, first: Report, second: Report) -> Bool {
   prove keeps_all_it_can(backward, job)
   prove forward.planned.size == backward.planned.size
   forward == backward
-}
-
-// A report is accepted or refused as it would be without its finish time, and for the same reason.
-// It leaves the same checks made, and the same still to come.
-pub fn are_checks_unaffected(job: Job, report: Report) -> Bool {
-  claim result
-
-  var timed = job, plain = job
-  refusal_of(edit timed, report) == refusal_of(edit plain, Report { ..report, finished_at: none })
-    and timed.checks_made == plain.checks_made
-    and timed.planned == plain.planned
-    and timed.next_check() == plain.next_check()
-    and timed.evidence.last_running() == plain.evidence.last_running()
-    and timed.evidence.first_done() == plain.evidence.first_done()
-}
-
-fn refusal_of(edit job: Job, report: Report) -> BadReport? {
-  make(edit job, report) catch reason { return reason }
-  none
 }
 
 // Says that a job has all the checks that it had before, but for those that are past or over
@@ -245,19 +279,21 @@ spec fn keeps_all_it_can(job: Job, before: Job) -> Bool {
     and (lost == 0 or before.planned[lost - 1] <= job.checked_at or is_full)
 }
 
-fn make(edit job: Job, report: Report) {
-  status = report.status else return job.report_no_answer(report.at)
-  job.report(report.at, status, report.finished_at)
+// A report is accepted or refused as it would be without its finish time, and for the same reason.
+// It leaves the same checks made, and the same still to come.
+pub fn finish_time_changes_no_check(job: Job, report: Report) -> Bool {
+  claim result
+
+  var timed = job, plain = job
+  refusal_of(edit timed, report) == refusal_of(edit plain, Report { ..report, finished_at: none })
+    and timed.checks_made == plain.checks_made
+    and timed.planned == plain.planned
+    and timed.next_check() == plain.next_check()
+    and timed.evidence.last_running() == plain.evidence.last_running()
+    and timed.evidence.first_done() == plain.evidence.first_done()
 }
 
-spec fn has_gaps_of(job: Job, limits: Limits) -> Bool {
-  job.min_gap == max(limits.min_gap.micros(), 1) and job.max_gap == limits.max_gap.micros()
-}
-
-// Says that the planned checks end on the deadline, and that the maximum gap brings none forward.
-spec fn leads_to(job: Job, deadline: Duration) -> Bool {
-  job.planned.last() == deadline.micros() and every i, due in job.planned {
-    due - (if i == 0 { job.checked_at } else { job.planned[i - 1] }) <= job.max_gap
-      or due == job.planned_at
-  }
+fn refusal_of(edit job: Job, report: Report) -> BadReport? {
+  apply_report(edit job, report) catch reason { return reason }
+  none
 }
