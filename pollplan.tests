@@ -1,4 +1,4 @@
-import ./tests/helpers { abandoned, finished, forever }
+import ./tests/helpers { abandoned, finished }
 
 const usual = Limits { budget: 8, min_gap: 1s, max_gap: 10m, deadline: 20m }
 const three_checks = Limits { budget: 3, min_gap: 10s, max_gap: 20s, deadline: 60s }
@@ -213,29 +213,4 @@ test "a saved planner with any weights in its bins can plan and learn" (
   shares =
     List.filled_by(100, ms => planner.share_done_by("export", ms * 1ms) else panic("it's known"))
   expect shares[0] == 0.0 and shares.is_sorted() and shares[99] <= 1.0
-}
-
-test "one late answer doesn't make the jobs that were given up on look done" {
-  var planner = Planner()
-  for _ in 0..99 { planner.record("export", abandoned(30m)) }
-  planner.record("export", finished(12m, 31m))
-  expect planner.share_done_by("export", 32m) is some(share) and share < 0.1
-}
-
-test "a slow job that has faded doesn't speak for the jobs given up on since" {
-  var planner = Planner()
-  planner.record("export", finished(50m, 51m))
-  for _ in 0..1000 { planner.record("export", abandoned(30m)) }
-  expect planner.share_done_by("export", 1h) is some(share) and share < 0.001
-
-  limits = Limits { budget: 8, min_gap: 1s, max_gap: 4h, deadline: 4h }
-  expect planner.plan("export", limits).count(at => 49m < at < 52m) <= 1
-}
-
-const no_budget = Limits { budget: Int.max_value(), min_gap: 1s, max_gap: 1m, deadline: forever }
-
-test "a deadline that takes too many checks to reach is refused" {
-  limits = Limits { ..no_budget, deadline: each(forever, 365 * 24h, 200_000 * 1m + 1us) }
-  expect Planner().plan("export", limits) fails :deadline_too_far(200_000m)
-  expect Planner().start("export", limits) fails :deadline_too_far(200_000m)
 }

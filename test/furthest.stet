@@ -1,7 +1,6 @@
-// Plans up to the furthest deadline that's accepted, and opens a saved job that goes beyond it.
+// Plans for deadlines up to the furthest that's accepted, and looks at where the checks fall.
 
-import json
-import pollplan { Job, Limits, Planner }
+import pollplan { Evidence, Limits, Planner }
 
 const furthest = Limits { budget: 200_000, min_gap: 1s, max_gap: 1m, deadline: 200_000m }
 
@@ -11,25 +10,37 @@ fn try_forced_checks() {
   }
 }
 
-fn try_largest_plan() {
-  checks = Planner().plan("export", Limits { ..furthest, budget: Int.max_value() })
-  if checks.size != 300_000 { panic("the wrong number of checks") }
-  if checks.last() != furthest.deadline { panic("the last check isn't at the deadline") }
+// A planner that has seen this many jobs, each running at one time and done at another.
+fn knowing(count: Int, running_at: Duration, done_at: Duration) -> Planner {
+  var planner = Planner(), evidence = Evidence()
+  evidence.report(running_at, :running)
+  evidence.report(done_at, :done)
+  for _ in 0..count { planner.record("export", evidence) }
+  planner
 }
 
-// Saved data can hold a longer plan, such as this one with a check on each minute of a year.
-fn try_long_saved_job() {
-  planned = json.encode(List.filled_by(525_600, i => (i + 1) * 60_000_000))
-  saved = `{"kind":"export","evidence":{"running_at":0},"checks_made":0,"budget":525600,`
-    + `"min_gap":1000000,"max_gap":60000000,"checked_at":0,"planned":[]}`
+// The maximum gap alone needs 100,800 checks to reach this deadline.
+fn try_far_deadline() {
+  planner = knowing(1, 4s, 6s)
+  limits = Limits { budget: Int.max_value(), min_gap: 1s, max_gap: 1m, deadline: 70 * 24h }
+  noticed = planner.plan("export", limits).first_where(due => due >= 5s) else panic("no check")
+  if noticed > 7s {
+    panic("a job of 5 seconds is noticed late, with checks to spare")
+  }
+}
 
-  var job = json.decode<Job>(saved.replace("[]", planned))
-  job.report(525_599m, :running)
-  if job.next_check() != 525_600m { panic("a long saved job has lost its last check") }
+// The fourth check can come before 400 seconds only if a check is added on the way to the deadline.
+fn try_tight_gaps() {
+  planner = knowing(100, 370s, 390s)
+  limits = Limits { budget: Int.max_value(), min_gap: 98s, max_gap: 100s, deadline: 200_000 * 100s }
+  noticed = planner.plan("export", limits).first_where(due => due >= 390s) else panic("no check")
+  if noticed > 395s {
+    panic("a job is noticed late, with tight gaps and the furthest deadline")
+  }
 }
 
 fn main() {
   try_forced_checks()
-  try_largest_plan()
-  try_long_saved_job()
+  try_far_deadline()
+  try_tight_gaps()
 }

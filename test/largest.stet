@@ -18,32 +18,12 @@ fn try_limits(planner: Planner, limits: Limits, at_least: Int) {
   if last != limits.deadline { panic("the last check isn't at the deadline") }
 }
 
-// The maximum gap alone needs 100,800 checks to reach this deadline.
-fn try_far_deadline() {
-  var planner = Planner(), evidence = Evidence()
-  evidence.report(4s, :running)
-  evidence.report(6s, :done)
-  planner.record("export", evidence)
-
-  limits = Limits { budget: Int.max_value(), min_gap: 1s, max_gap: 1m, deadline: 70 * 24h }
-  noticed = planner.plan("export", limits).first_where(due => due >= 5s) else panic("no check")
-  if noticed > 7s {
-    panic("a job of 5 seconds is noticed late, with checks to spare")
-  }
-}
-
-// The fourth check can come before 400 seconds only if a check is added on the way to the deadline.
-fn try_tight_gaps() {
-  var planner = Planner(), evidence = Evidence()
-  evidence.report(370s, :running)
-  evidence.report(390s, :done)
-  for _ in 0..100 { planner.record("export", evidence) }
-
-  limits = Limits { budget: Int.max_value(), min_gap: 98s, max_gap: 100s, deadline: 200_000 * 100s }
-  noticed = planner.plan("export", limits).first_where(due => due >= 390s) else panic("no check")
-  if noticed > 395s {
-    panic("a job is noticed late, with tight gaps and the furthest deadline")
-  }
+// The maximum gap forces 200,000 checks, and a plan may spend 100,000 more.
+fn try_largest_plan() {
+  limits = Limits { budget: Int.max_value(), min_gap: 1s, max_gap: 1m, deadline: 200_000m }
+  checks = Planner().plan("export", limits)
+  if checks.size != 300_000 { panic("the wrong number of checks") }
+  if checks.last() != limits.deadline { panic("the last check isn't at the deadline") }
 }
 
 fn main() {
@@ -60,6 +40,5 @@ fn main() {
   try_limits(planner, unlimited, 100_000)
   try_limits(planner, Limits { ..unlimited, min_gap: 1s, max_gap: 1m }, 86_400)
   try_limits(planner, Limits { ..unlimited, max_gap: 500ms }, 172_800)
-  try_far_deadline()
-  try_tight_gaps()
+  try_largest_plan()
 }

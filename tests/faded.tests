@@ -1,4 +1,5 @@
-// A job that has all but faded hardly changes how late the others are noticed.
+// Old jobs fade, and a faded job or a part of one has only that much say. One that has all but
+// faded hardly changes how late the others are noticed.
 
 import pollplan { Evidence, Limits, Planner }
 import random
@@ -28,6 +29,23 @@ test "with a memory of 1, each job replaces the one before" {
   expect planner.plan("export", limits) == only_second.plan("export", limits)
 }
 
+test "one late answer doesn't make the jobs that were given up on look done" {
+  var planner = Planner()
+  for _ in 0..99 { planner.record("export", abandoned(30m)) }
+  planner.record("export", finished(12m, 31m))
+  expect planner.share_done_by("export", 32m) is some(share) and share < 0.1
+}
+
+test "a slow job that has faded doesn't speak for the jobs given up on since" {
+  var planner = Planner()
+  planner.record("export", finished(50m, 51m))
+  for _ in 0..1000 { planner.record("export", abandoned(30m)) }
+  expect planner.share_done_by("export", 1h) is some(share) and share < 0.001
+
+  limits = Limits { budget: 8, min_gap: 1s, max_gap: 4h, deadline: 4h }
+  expect planner.plan("export", limits).count(at => 49m < at < 52m) <= 1
+}
+
 test "a job that's partly faded speaks for what's left of it, in the shares and in a plan" {
   var planner = Planner()
   planner.record("export", finished(50m, 51m))
@@ -46,7 +64,7 @@ test "a long job that has faded doesn't put off the checks for those that timed 
   expect lateness_of(checks, slow) < limit
 }
 
-test "nor does one that was given up on" {
+test "a faded job that was given up on doesn't put off the checks for those that timed out since" {
   checks = after_timeouts(abandoned(20h), 1000, slow).plan("export", patient)
   expect lateness_of(checks, slow) < 12m
 }

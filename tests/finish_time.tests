@@ -104,7 +104,7 @@ test "a running check that's reported later sets a finish time aside" {
   expect_share(taught_by([job]), 400s, 0.5)
 }
 
-test "so does an earlier done check" {
+test "an earlier done check that's reported later sets a finish time aside" {
   plain = done(each(200s, 150s))
   job = job_after([done(500s, 200s), plain])
   expect job.evidence.finish_time() is none

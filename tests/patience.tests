@@ -1,4 +1,5 @@
-// A distant deadline says that the caller is patient, and not that the job is slow.
+// A distant deadline says that the caller is patient, and not that the job is slow. It's refused
+// only if it takes too many checks to reach.
 
 import pollplan { Limits, Planner }
 import random
@@ -54,4 +55,12 @@ test "a new kind's first 7 days start as if they were all, given the checks that
   // The seventh day ends between two checks, and the search is only good to a part of a gap.
   expect checks[0] <= first_check_of_a_week(early, limits.min_gap) * 11 / 10
   expect checks[0] >= first_check_of_a_week(early + 1, limits.min_gap) * 9 / 10
+}
+
+const no_budget = Limits { budget: Int.max_value(), min_gap: 1s, max_gap: 1m, deadline: forever }
+
+test "a deadline that takes too many checks to reach is refused" {
+  limits = Limits { ..no_budget, deadline: each(forever, 365 * 24h, 200_000 * 1m + 1us) }
+  expect Planner().plan("export", limits) fails :deadline_too_far(200_000m)
+  expect Planner().start("export", limits) fails :deadline_too_far(200_000m)
 }

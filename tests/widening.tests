@@ -44,7 +44,7 @@ test "with loose limits, each gap beyond experience is longer than the one befor
   expect_growing(gaps_beyond(longest, random_planner(edit rng, longest).plan("export", limits)))
 }
 
-test "with loose limits, the gaps grow just the same for a job that's taken over" (seed: u32) {
+test "with loose limits, each gap beyond experience grows for a job that's taken over" (seed: u32) {
   var rng = random.new(seed)
   longest = rng.between(1, 10.pow(rng.between(1, 5))) * 100ms
   now = longest * rng.between(2, 10.pow(rng.between(1, 4)))
