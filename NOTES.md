@@ -22,6 +22,7 @@
 - Reports may come in any order, and a job is taken to be running at its start. So "done" is refused at time zero, as it is at the same time as "running". Every report is refused once a job has counted 2^56 checks, as only edited saved data could say.
 - A late check drops the planned ones that it missed, and delays the next to keep the minimum gap, even past the deadline. It moves no others.
 - An early or extra check takes the place of the next planned one only if the budget has no room for both. The budget outranks the check at the deadline, so extra checks can end a job early.
-- A plan expects the jobs that were given up on, and that no longer job speaks for, to finish at any time after that. `share_done_by` never counts them as done.
+- A plan expects the jobs that were given up on, and that no job that was watched longer speaks for, to finish at any time after they were last seen. `share_done_by` never counts them as done.
 - Experience fades with each new job of the same kind, and not with time. A job with no answered check teaches nothing, and fades nothing.
 - Kinds are compared by their exact text.
+- Saved data is refused if its bins are too wide or don't join up, a span is empty, a job that was never seen done has a finish time, or a job's planned checks are out of order, over its budget, or before the time at which they were planned.
